@@ -1,0 +1,17 @@
+# Notes
+
+## Open questions
+- **Is a slice's forecast counted in downloads or in plays?** The spec forecasts downloads, limits plays by the forecast, and also gives each episode's breaks. We take one download to carry one play in each break, so 1,000 downloads of an episode with 3 breaks are a forecast of 3,000 plays.
+- **May one order fill several breaks of the same download?** The spec has no frequency cap, so it may. A cap would lower both what is planned and what is sellable.
+- **How do orders of equal priority share a shortage?** The spec allows any split. We fill the one that is listed first, so that signing another order of the same priority never takes plays from an earlier one. We don't share pro rata.
+- **Should an order be spread evenly over its weeks or shows?** The spec doesn't ask for pacing, so all of an order's plays may land in one part of its target. To pace one, enter it as an order for each week.
+
+## Rules that must always hold
+1. No slice is assigned more plays than its forecast.
+2. Nobody receives plays outside their target.
+3. Every count is whole and never negative, and nobody receives more plays than they ordered.
+4. An order is left short only when no rearrangement could help it without taking plays from an order of equal or higher priority.
+5. Every order that is short is reported, with exactly the plays that it lacks.
+6. What is called sellable can be sold without taking a play from any signed order, and no more than that can.
+
+## Other rules
