@@ -1,0 +1,21 @@
+// Slices of the audience, and the targets that pick some of them.
+import ./weeks { Week, Weeks }
+
+// A whole number of plays, downloads or breaks.
+pub type Count = Int where it >= 0
+
+// The listeners of one show in one country during one week. No target can split a slice.
+pub data Slice { week: Week, show: Text, country: Text }
+
+pub Slice is Ordered
+
+// The listeners that an advertiser wants. A part that's left out allows anyone, so `Target {}` is
+// the whole audience.
+pub data Target { shows: List<Text> = [], countries: List<Text> = [], weeks: Weeks? = none }
+
+pub fn Target.includes(self, slice: Slice) -> Bool {
+  if @weeks is some(weeks) and not (weeks.first <= slice.week <= weeks.last) { return false }
+  allows(@shows, slice.show) and allows(@countries, slice.country)
+}
+
+fn allows(names: [Text], name: Str) -> Bool { names.is_empty() or names.has(name) }

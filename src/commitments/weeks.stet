@@ -1,0 +1,46 @@
+// Calendar weeks, which forecasts and orders are dated by.
+import time
+
+// An ISO 8601 week, which runs from Monday to Sunday and is written as 2027-W03.
+pub data Week { year: time.Year, number: Int } where 1 <= number <= weeks_in(year)
+
+pub Week is Ordered
+
+pub Week is Shown {
+  fn text(self) -> Text { "{@year.zero_pad(4)}-W{@number.zero_pad(2)}" }
+}
+
+pub Week is FromText {
+  misfit = "must be an ISO week, such as 2027-W03"
+
+  fn read(text: Str) -> Week? {
+    (year_digits, some(week_digits)) = text.cut_text("-W") else return none
+    if year_digits.size != 4 or week_digits.size > 2 { return none }
+    year = try time.Year.of(try year_digits.parse_digits(10))
+    number = Int(try week_digits.parse_digits(10))
+    if 1 <= number <= weeks_in(year) { Week { year, number } } else { none }
+  }
+}
+
+// December 28 is always in the last week of its year.
+fn weeks_in(year: time.Year) -> Int { time.Date { year, month: 12, day: 28 }.iso_week().1 }
+
+// A run of weeks that includes both ends. It's written as 2027-W03..2027-W06, or as a single week.
+pub data Weeks { first: Week, last: Week } where first <= last
+
+pub Weeks is Shown {
+  fn text(self) -> Text {
+    if @first == @last { "{@first}" } else { "{@first}..{@last}" }
+  }
+}
+
+pub Weeks is FromText {
+  misfit = "must be an ISO week or a rising range, such as 2027-W03..2027-W06"
+
+  fn read(text: Str) -> Weeks? {
+    (start, end) = text.cut_text("..")
+    first = try Week.read(start.trim())
+    last = try Week.read((end else start).trim())
+    if first <= last { Weeks { first, last } } else { none }
+  }
+}
