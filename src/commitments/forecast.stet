@@ -1,0 +1,77 @@
+// Turns forecast downloads and the breaks in each episode into plays that can be sold.
+import ./audience { Count, Slice }
+
+pub data Episode { show: Text, name: Text, breaks: Count }
+
+// How often a slice's listeners are expected to download one episode of its show.
+pub data Downloads { slice: Slice, episode: Text, count: Count }
+
+// The plays that are forecast for a slice, over all the episodes that it downloads.
+pub data Supply { slice: Slice, plays: Count }
+
+// The supply of each slice, in order of week, show and country.
+pub type Forecast { pub readonly supplies: List<Supply> }
+
+pub type ForecastError =
+  | repeated_episode(Episode)
+  | unknown_episode(Downloads)
+  | repeated_downloads(Downloads)
+  | too_many_plays
+
+pub ForecastError is Shown {
+  fn text(self) -> Text {
+    match self {
+      :repeated_episode(episode) => "{describe(episode.show, episode.name)} is listed twice"
+      :unknown_episode(row) =>
+        "{describe(row.slice.show, row.episode)} is forecast, but its breaks aren't listed"
+      :repeated_downloads(Downloads { slice, episode, .. }) =>
+        "{describe(slice.show, episode)} is forecast twice for {slice.country} in {slice.week}"
+      :too_many_plays => "the forecast comes to more than {Int.max_value()} plays"
+    }
+  }
+}
+
+fn describe(show: Str, episode: Str) -> Text { "episode \"{episode}\" of \"{show}\"" }
+
+// Each download carries one play in each of its episode's breaks.
+pub fn Forecast.new(episodes: [Episode], downloads: [Downloads]) -> Forecast {
+  // A row that was pasted twice would sell the same listeners twice.
+  var seen = Set<(Slice, Text)>()
+  for row in downloads {
+    if not seen.add((row.slice, row.episode)) { fail ForecastError.repeated_downloads(row) }
+  }
+
+  totals = plays_by_slice(breaks_by_episode(episodes), downloads)
+  var supplies = totals.map((slice, plays) => Supply { slice, plays })
+  supplies.sort_with((a, b) => a.slice < b.slice)
+  Forecast { supplies }
+}
+
+// The key is the name of a show and the name of one of its episodes.
+type Breaks = Map<(Text, Text), Count>
+
+fn breaks_by_episode(episodes: [Episode]) -> Breaks {
+  var breaks = Breaks()
+  for episode in episodes {
+    key = (episode.show, episode.name)
+    if breaks.has(key) { fail ForecastError.repeated_episode(episode) }
+    breaks[key] = episode.breaks
+  }
+
+  breaks
+}
+
+fn plays_by_slice(breaks: Breaks, downloads: [Downloads]) -> Map<Slice, Count> {
+  var totals = Map<Slice, Count>(), grand_total = 0
+  for row in downloads {
+    per_download =
+      breaks.get((row.slice.show, row.episode)) else fail ForecastError.unknown_episode(row)
+    plays = row.count.checked_mul(per_download) else fail ForecastError.too_many_plays
+
+    // If the whole forecast fits in an Int, so does every answer about a part of it.
+    grand_total = grand_total.checked_add(plays) else fail ForecastError.too_many_plays
+    totals.get_or_insert(row.slice, 0) += plays
+  }
+
+  totals
+}

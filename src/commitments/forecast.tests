@@ -1,0 +1,47 @@
+import ./samples { slice_of }
+
+const catalog: List<Episode> = [
+  Episode { show: "News", name: "long", breaks: 3 },
+  Episode { show: "News", name: "short", breaks: 1 },
+  Episode { show: "Sport", name: "long", breaks: 2 },
+  Episode { show: "Sport", name: "ad-free", breaks: 0 },
+]
+
+fn row(show: Str, episode: Str, country: Str, count: Count, week: Int = 1) -> Downloads {
+  Downloads { slice: slice_of(show, country, week), episode, count }
+}
+
+test "a slice has a play for each break of each download, and slices come in order" {
+  forecast = Forecast(catalog, [
+    row("News", "long", "GB", 7, week: 2),
+    row("Sport", "long", "US", 10),
+    row("News", "long", "US", 100),
+    row("Sport", "ad-free", "US", 500),
+    row("News", "short", "US", 20),
+  ])
+
+  expect forecast.supplies == [
+    Supply { slice: slice_of("News", "US"), plays: 320 },
+    Supply { slice: slice_of("Sport", "US"), plays: 20 },
+    Supply { slice: slice_of("News", "GB", 2), plays: 21 },
+  ]
+}
+
+expect Forecast([], []).supplies.is_empty()
+
+test "an episode has to be listed exactly once" {
+  expect Forecast(catalog + [catalog[0]], []) fails :repeated_episode(_)
+  expect Forecast(catalog, [row("Sport", "short", "US", 1)]) fails :unknown_episode(_)
+}
+
+test "the same listeners can't be forecast twice" {
+  rows = [row("News", "long", "US", 1), row("News", "long", "US", 2)]
+  expect Forecast(catalog, rows) fails :repeated_downloads(_)
+}
+
+test "a forecast that's too large to count is refused" {
+  most = row("News", "short", "US", Int.max_value())
+  expect Forecast(catalog, [most]).supplies[0].plays == Int.max_value()
+  expect Forecast(catalog, [most, row("News", "short", "GB", 1)]) fails :too_many_plays
+  expect Forecast(catalog, [row("News", "long", "US", 1 << 62)]) fails :too_many_plays
+}
