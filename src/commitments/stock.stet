@@ -1,0 +1,40 @@
+// The plays of one slice, and the orders that hold them. Orders are known by number.
+import ./audience { Count }
+
+pub type Stock {
+  pub readonly capacity: Count,
+  pub readonly spare: Count,
+  pub readonly held: Map<Size, Count>,
+}
+  // Every play is either spare or held by one order.
+  claim @spare + @held.values().sum() == @capacity
+  claim every _, plays in @held { plays > 0 }
+
+pub fn Stock.new(capacity: Count) -> Stock { Stock { capacity, spare: capacity, held: Map() } }
+
+pub fn Stock.plays_of(self, order: Size) -> Count { @held.get(order) else 0 }
+
+pub fn Stock.assign(edit self, order: Size, plays: Count) {
+  require plays <= @spare
+
+  if plays == 0 { return }
+  @held[order] = @plays_of(order) + plays
+  @spare -= plays
+}
+
+pub fn Stock.release(edit self, order: Size, plays: Count) {
+  require plays <= @plays_of(order)
+
+  left = @plays_of(order) - plays
+  if left == 0 { _ = @held.swap_remove(order) } else { @held[order] = left }
+  @spare += plays
+}
+
+test "an order that releases all its plays is no longer a holder" {
+  var stock = Stock(10)
+  stock.assign(7, 4)
+  stock.assign(8, 5)
+  stock.release(7, 4)
+  stock.release(8, 2)
+  expect stock.spare == 7 and stock.held.keys() == [8] and stock.plays_of(8) == 3
+}
