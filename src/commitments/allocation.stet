@@ -1,5 +1,8 @@
 // Shares the slices' plays among orders, one order at a time. Slices and orders are known by
 // number.
+//
+// This is a maximum flow, found by shortest augmenting paths. A path runs from order to order, and
+// each of its steps moves plays in many slices at once, so small slices don't each need a search.
 import ./audience { Count }
 import ./stock { Stock }
 
@@ -9,17 +12,35 @@ pub type Reach = Frozen<List<Size>>
 pub type Allocation {
   pub readonly stocks: List<Stock>,        // by slice
   pub readonly reaches: List<Reach> = [],  // by order
+
+  // An order is stuck if every play in its reach is held by stuck orders. It can never make room
+  // for another, so searches pass it by.
+  is_stuck: List<Bool> = [],
 }
 
 pub fn Allocation.new(capacities: [Count]) -> Allocation {
   Allocation { stocks: capacities.map(capacity => Stock(capacity)) }
 }
 
-// Adds an order, and returns how many of the plays that it wants it gets.
+// Adds an order, and returns how many of the plays that it wants it gets. Earlier orders may be
+// moved to make room for it, but each keeps its total.
 pub fn Allocation.add(edit self, take reach: Reach, wanted: Count) -> Count {
   order = @reaches.size
   @reaches.push(reach)
-  @take_spare(order, wanted)
+  @is_stuck.push(false)
+
+  var given = @take_spare(order, wanted)
+  while given < wanted and not @is_stuck[order] {
+    match @find_room(order) {
+      :chain(chain) => {
+        @make_room(chain, wanted - given)
+        given += @take_spare(order, wanted - given)
+      }
+      :no_room(is_stuck) => @is_stuck = is_stuck
+    }
+  }
+
+  given
 }
 
 // Gives an order up to `wanted` of the plays in its reach that nobody holds, and returns how many.
@@ -33,4 +54,87 @@ fn Allocation.take_spare(edit self, order: Size, wanted: Count) -> Count {
   }
 
   taken
+}
+
+// A chain's first order reaches spare plays, each holds plays that the next could use, and the last
+// is the one that needs room. If there's no chain, every order that the search met is stuck too.
+type Room = chain(orders: List<Size>) | no_room(is_stuck: List<Bool>)
+
+// Searches breadth first, from an order to those that hold the plays in its reach.
+fn Allocation.find_room(self, needy: Size) -> Room {
+  var is_met = copy @is_stuck, is_searched = List.filled(@stocks.size, false)
+  var visits: List<Visit> = [Visit { order: needy, came_from: none }], next: Size = 0
+  is_met[needy] = true
+
+  while next < visits.size {
+    for slice in @reaches[visits[next].order] {
+      if is_searched[slice] { continue }
+      if @stocks[slice].spare > 0 { return :chain(trace_back(visits, next)) }
+
+      for holder, _ in @stocks[slice].held {
+        if is_met[holder] { continue }
+        is_met[holder] = true
+        visits.push(Visit { order: holder, came_from: next })
+      }
+
+      is_searched[slice] = true
+    }
+
+    next += 1
+  }
+
+  :no_room(is_met)
+}
+
+// An order that a search has met, and the position of the visit whose order it's in the way of.
+data Visit { order: Size, came_from: Size? }
+
+fn trace_back(visits: [Visit], last: Size) -> List<Size> {
+  var chain: List<Size> = [visits[last].order], at = last
+  while visits[at].came_from is some(earlier) {
+    at = earlier
+    chain.push(visits[at].order)
+  }
+
+  chain
+}
+
+// Moves each order of a chain out of the next one's way, to free up to `needed` plays for the last.
+fn Allocation.make_room(edit self, chain: [Size], needed: Count) {
+  var plays = needed
+  for link in 1..chain.size {
+    plays = min(plays, @plays_in_way(chain[link - 1], chain[link]))
+  }
+
+  for link in 1..chain.size { @move_aside(chain[link - 1], chain[link], plays) }
+}
+
+// The plays that `holder` has within the reach of `blocked`.
+fn Allocation.plays_in_way(self, holder: Size, blocked: Size) -> Count {
+  @reaches[blocked].sum(slice => @stocks[slice].plays_of(holder))
+}
+
+// Moves up to `limit` of the plays that `holder` has within the reach of `blocked` to spare ones.
+fn Allocation.move_aside(edit self, holder: Size, blocked: Size, limit: Count) {
+  // These are listed first, so that no play goes back to a slice that has just been cleared.
+  openings = @reaches[holder].filter(slice => @stocks[slice].spare > 0)
+  contested = copy @reaches[blocked]
+
+  var left = limit, source: Size = 0, opening: Size = 0
+  while left > 0 and source < contested.size and opening < openings.size {
+    (from, to) = (contested[source], openings[opening])
+    left -= @move_plays(holder, from, to, left)
+    if @stocks[to].spare == 0 { opening += 1 } else { source += 1 }
+  }
+}
+
+// Moves as many as it can of an order's plays between two slices, up to `limit`, and returns how
+// many.
+fn Allocation.move_plays(edit self, order: Size, from: Size, to: Size, limit: Count) -> Count {
+  plays = min(limit, min(@stocks[from].plays_of(order), @stocks[to].spare))
+  if plays == 0 { return 0 }
+
+  @stocks[from].release(order, plays)
+  @stocks[to].assign(order, plays)
+  plays
 }

@@ -1,3 +1,5 @@
+import random
+
 fn reach(take slices: List<Size>) -> Reach { Frozen.of(slices) }
 
 fn Allocation.row(self, order: Size) -> List<Count> { @stocks.map(stock => stock.plays_of(order)) }
@@ -8,4 +10,67 @@ test "an order takes the spare plays in its reach, up to what it wants" {
   expect allocation.add(reach([2]), 8) == 5
   expect allocation.add(reach([]), 8) == 0
   expect allocation.row(0) == [10, 0, 5] and allocation.row(1) == [0, 0, 5]
+}
+
+test "a broad order moves aside for a narrow one, no further than it has to" {
+  var allocation = Allocation([10, 10])
+  expect allocation.add(reach([0, 1]), 10) == 10
+  expect allocation.add(reach([0]), 7) == 7
+  expect allocation.row(0) == [3, 7] and allocation.row(1) == [7, 0]
+}
+
+test "a long line of orders each move over by one" {
+  length = 50_000
+  var allocation = Allocation(List.filled(length + 1, Count(5)))
+  for slice in 0..length { expect allocation.add(reach([slice, slice + 1]), 5) == 5 }
+  expect allocation.add(reach([0]), 9) == 5
+  expect allocation.stocks[length].plays_of(length - 1) == 5
+}
+
+test "the largest counts move in one step" {
+  most = Int.max_value()
+  var allocation = Allocation([most, most])
+  expect allocation.add(reach([0, 1]), most) == most
+  expect allocation.add(reach([0]), most) == most
+}
+
+// The model moves nothing. By Hall's theorem, totals can be delivered exactly if no group of slices
+// owes more than its capacity to the orders that are confined to it. Groups are bit masks.
+fn most_possible(capacities: [Count], promised: [(Int, Int)], mask: Int) -> Int {
+  var most = Int.max_value()
+  for group in 0..1 << capacities.size {
+    if (mask & group) != mask { continue }
+    capacity = members(group).sum(slice => capacities[slice])
+    owed = promised.sum(((other, plays)) => if (other & group) == other { plays } else { 0 })
+    most = min(most, capacity - owed)
+  }
+
+  most
+}
+
+const slice_count = 7
+
+fn members(mask: Int) -> List<Size> {
+  List.filled_by(slice_count, slice => Size(slice)).filter(slice => ((mask >> slice) & 1) == 1)
+}
+
+test "each order gets the most that Hall's theorem allows, and keeps it" (seed: u64) {
+  var rng = random.new(seed)
+  capacities = List.filled_by(slice_count, _ => Count(rng.below(16)))
+  var allocation = Allocation(capacities), promised = List<(Int, Int)>()
+  for _ in 0..16 {
+    var mask = 0
+    for _ in 0..=rng.below(3) { mask |= 1 << rng.below(slice_count) }
+    wanted = Count(rng.below(12))
+    given = allocation.add(reach(members(mask)), wanted)
+    expect given == min(wanted, most_possible(capacities, promised, mask))
+    promised.push((mask, given))
+
+    for order, (allowed, plays) in promised {
+      row = allocation.row(order)
+      expect row.sum() == plays and members(allowed).sum(slice => row[slice]) == plays
+    }
+
+    for slice, stock in allocation.stocks { expect stock.held.values().sum() <= capacities[slice] }
+  }
 }
