@@ -1,0 +1,137 @@
+import ./forecast { Downloads, Episode }
+import ./samples { slice_of, weeks_from }
+
+const anyone = Target {}
+const britain = Target { countries: ["GB"] }
+const news = Target { shows: ["News"] }
+const second_week = Target { weeks: weeks_from(2, 2) }
+
+const slices: List<Slice> = [
+  slice_of("News", "GB"),
+  slice_of("News", "US"),
+  slice_of("Sport", "GB", 2),
+]
+
+// A forecast of so many plays for each of `slices`.
+fn forecast_of(plays: [Count]) -> Forecast {
+  episodes = ["News", "Sport"].map(show => Episode { show, name: "1", breaks: 1 })
+  rows = List.filled_by(plays.size, at => Downloads {
+    slice: slices[at],
+    episode: "1",
+    count: plays[at],
+  })
+
+  Forecast(episodes, rows)
+}
+
+fn signed_order(id: Str, priority: Int, plays: Count, target: Target) -> Order {
+  Order { id, advertiser: "Acme", priority, plays, target }
+}
+
+// Each order that's short, with the plays that it lacks.
+fn Plan.missing(self) -> Text {
+  @shortfalls().map(short => "{short.order.id}:{short.missing}").join(" ")
+}
+
+test "a broad order of higher priority moves aside for a narrow one" {
+  orders = [signed_order("narrow", 2, 80, news), signed_order("broad", 1, 100, anyone)]
+  plan = Plan(forecast_of([100, 0, 90]), orders)
+
+  expect plan.orders.map(order => order.id) == ["broad", "narrow"] and plan.missing() == ""
+  expect plan.deliveries() == [
+    Delivery {
+      slice: slices[0],
+      shares: [Share { order: 0, plays: 20 }, Share { order: 1, plays: 80 }],
+    },
+    Delivery { slice: slices[1], shares: [] },
+    Delivery { slice: slices[2], shares: [Share { order: 0, plays: 80 }] },
+  ]
+}
+
+test "a shortage falls on the lower priority, however narrow its target" {
+  orders = [signed_order("narrow", 2, 50, second_week), signed_order("broad", 1, 280, anyone)]
+  expect Plan(forecast_of([100, 100, 100]), orders).shortfalls()
+    == [Shortfall { order: orders[0], planned: 20, missing: 30 }]
+}
+
+test "of two orders with the same priority, the first is filled first" {
+  orders = [signed_order("b", 1, 70, anyone), signed_order("a", 1, 70, britain)]
+  expect Plan(forecast_of([100]), orders).missing() == "a:40"
+}
+
+test "an order with no audience is short by all of its plays" {
+  orders = [signed_order("a", 1, 70, second_week), signed_order("empty", 1, 0, second_week)]
+  expect Plan(forecast_of([100, 100]), orders).missing() == "a:70"
+  expect Plan(forecast_of([]), orders).missing() == "a:70"
+}
+
+test "an order can't be listed twice" {
+  orders = [signed_order("a", 1, 1, anyone), signed_order("a", 2, 2, news)]
+  expect Plan(forecast_of([100]), orders) fails RepeatedOrder { id: "a" }
+}
+
+// The model knows a target only by which of `slices` it takes.
+const audiences: List<(Target, [Bool; 3])> = [
+  (anyone, [true, true, true]),
+  (britain, [true, false, true]),
+  (news, [true, true, false]),
+  (second_week, [false, false, true]),
+  (Target { shows: ["News"], countries: ["GB"] }, [true, false, false]),
+]
+
+type Audience = Int where 0 <= it < 5
+type Few = Int where 0 <= it <= 3
+data SmallOrder { priority: Few, plays: Few, audience: Audience }
+
+fn small_plan(supply: [Few], orders: [SmallOrder]) -> Plan {
+  signed = List.filled_by(orders.size, at => {
+    signed_order("{at}", orders[at].priority, orders[at].plays, audiences[orders[at].audience].0)
+  })
+
+  Plan(forecast_of(supply.map(plays => Count(plays))), signed)
+}
+
+// The orders' totals in every plan that there is, found by handing out one play at a time.
+fn possible_totals(supply: [Few], orders: [SmallOrder]) -> Set<List<Int>> {
+  var possible = Set.of([List.filled(orders.size, 0)])
+  for slice, plays in supply {
+    for _ in 0..plays {
+      for totals in possible.keys() {
+        for at, order in orders {
+          if totals[at] == order.plays or not audiences[order.audience].1[slice] { continue }
+          var more = copy totals
+          more[at] += 1
+          _ = possible.add(more)
+        }
+      }
+    }
+  }
+
+  possible
+}
+
+// The plays that the delivery plan gives each order of a `small_plan`, as they were listed.
+fn Plan.listed_totals(self) -> List<Int> {
+  shares = @deliveries().flat_map(delivery => delivery.shares)
+  List.filled_by(@orders.size, at => {
+    shares.filter(share => @orders[share.order].id == "{at}").sum(share => Int(share.plays))
+  })
+}
+
+test "no other plan helps an order without hurting its equal or better" (
+  supply: [Few; 3],
+  orders: [SmallOrder; 4],
+) {
+  ours = small_plan(supply, orders).listed_totals()
+  possible = possible_totals(supply, orders)
+  expect possible.has(ours)
+
+  for totals in possible {
+    hurt = [0, 1, 2, 3].filter(at => totals[at] < ours[at])
+    for at, order in orders {
+      if totals[at] > ours[at] {
+        expect hurt.any(other => orders[other].priority <= order.priority)
+      }
+    }
+  }
+}
