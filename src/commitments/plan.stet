@@ -80,3 +80,10 @@ pub fn Plan.shortfalls(self) -> List<Shortfall> {
 
   shortfalls
 }
+
+// The most plays that a new order for `target` could get without any signed order getting fewer.
+// Targets compete for the same plays, so the answers for several of them can't be added up.
+pub fn Plan.sellable(self, target: Target) -> Count {
+  var trial = copy @allocation
+  trial.add(reach_of(target, @supplies), Int.max_value())
+}

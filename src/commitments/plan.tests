@@ -135,3 +135,32 @@ test "no other plan helps an order without hurting its equal or better" (
     }
   }
 }
+
+test "an audience is sellable as far as its orders can move elsewhere" {
+  plan = Plan(forecast_of([100, 100, 100]), [signed_order("broad", 1, 230, anyone)])
+  expect plan.sellable(each(anyone, news, britain, second_week)) == 70
+  expect plan.sellable(Target { countries: ["FR"] }) == 0
+}
+
+test "nothing is sellable where an order is short" {
+  plan = Plan(forecast_of([100, 100, 100]), [signed_order("a", 1, 201, britain)])
+  expect plan.sellable(britain) == 0 and plan.sellable(news) == 100
+}
+
+test "all of the largest forecast is sellable" {
+  expect Plan(forecast_of([Int.max_value() - 1, 1]), []).sellable(anyone) == Int.max_value()
+}
+
+test "what's sellable is the most that any plan gives a newcomer at nobody's cost" (
+  supply: [Few; 3],
+  orders: [SmallOrder; 3],
+  audience: Audience,
+) {
+  plan = small_plan(supply, orders)
+  ours = plan.listed_totals()
+
+  // Between them, three small orders can take the whole supply.
+  newcomers = List.filled(3, SmallOrder { priority: 3, plays: 3, audience })
+  harmless = possible_totals(supply, orders[..] + newcomers).filter(totals => totals[..3] == ours)
+  expect harmless.map(totals => totals[3..].sum()).max() == plan.sellable(audiences[audience].0)
+}
