@@ -1,0 +1,47 @@
+import ./commitments/samples { slice_of, weeks_from }
+
+const order_header = "order,advertiser,priority,plays,shows,countries,weeks\n"
+
+test "columns are found by name, in a file as a spreadsheet saves it" {
+  expect read_episodes("\u{feff}breaks,note,show,episode\r\n2,new,\"News, Daily\", 14 \r\n")
+    == [Episode { show: "News, Daily", name: "14", breaks: 2 }]
+  expect read_downloads("show,episode,country,week,downloads\nNews,14,GB,2027-W03,900\n")
+    == [Downloads { slice: slice_of("News", "GB", 3), episode: "14", count: 900 }]
+}
+
+test "an order's empty cells allow anyone, and the others are lists" {
+  text = order_header + "a,Acme,2,50,, ,\nb,,1,9,News; Sport;,GB,2027-W02..2027-W04\n"
+  target = Target { shows: ["News", "Sport"], countries: ["GB"], weeks: weeks_from(2, 4) }
+  expect read_orders(text) == [
+    Order { id: "a", advertiser: "Acme", priority: 2, plays: 50, target: Target {} },
+    Order { id: "b", advertiser: "", priority: 1, plays: 9, target },
+  ]
+}
+
+fn refusal(orders: Str) -> Text {
+  _ = read_orders(orders) catch e { return "{e}" }
+  "accepted"
+}
+
+test "a bad cell is refused by its line and column" {
+  expect refusal(order_header + "a,Acme,1,2.5,,,") == "plays: must be a whole number, on line 2"
+  expect refusal(order_header + "a,Acme,1,-2,,,") == "plays: must be at least 0, on line 2"
+  expect refusal(order_header + ",Acme,1,2,,,") == "order: can't be blank, on line 2"
+  expect refusal(order_header + "a,Acme,1,2,;,,")
+    == "shows: must have a name or be empty, on line 2"
+  expect refusal(order_header + "a,Acme,1,2,,,soon")
+    == "weeks: must be an ISO week or a rising range, such as 2027-W03..2027-W06, on line 2"
+}
+
+test "a misspelled column doesn't widen every target" {
+  expect read_orders(
+    order_header.replace("countries", "country") + "a,Acme,1,2,,GB,"
+  ) fails csv.RecordError { column: "countries", .. }
+}
+
+test "a show that no order could name is refused" {
+  expect read_episodes("show,episode,breaks\nNews;Sport,1,2") fails csv.RecordError {
+    column: "show",
+    ..,
+  }
+}
