@@ -15,3 +15,12 @@
 6. What is called sellable can be sold without taking a play from any signed order, and no more than that can.
 
 ## Other rules
+- An order takes spare plays from the earliest week first, and within a week by the names of shows and then countries. The order of the forecast's rows makes no difference.
+- A plan ignores today's date. To plan again partway through, remove the past weeks and lower each order by what it has had.
+- Names are compared exactly, case included, once the spaces around a cell or a listed name are dropped.
+- A target may name a show or a country that has no forecast. It gets no plays there, and the command warns of the name.
+- Input is refused if it repeats an episode, an order's id, or an episode's forecast for a slice, or forecasts an episode whose breaks aren't listed.
+- The command refuses a show or a country with a semicolon in its name, since no order could list it.
+- A file has to have all of its columns, in any order. Other columns are ignored.
+- The whole forecast may come to at most 2^63 - 1 plays.
+- In the output, a name that a spreadsheet would run as a formula gets a ' before it.

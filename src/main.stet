@@ -42,11 +42,16 @@ fn read_sheet<Row: Owned, E: Shown>(
   parse(text) catch e { fail BadInput { message: "{folder.text()}/{name}: {e}" } }
 }
 
-fn read_plan(folder: cli.File) -> Plan {
+// `asked` is the audience that the command line names, whose spelling is checked with the orders'.
+fn read_plan(folder: cli.File, asked: Target = Target {}) -> Plan {
   episodes = read_sheet(folder, "episodes.csv", sheets.read_episodes)
   downloads = read_sheet(folder, "forecast.csv", sheets.read_downloads)
   orders = read_sheet(folder, "orders.csv", sheets.read_orders)
   forecast = Forecast(episodes, downloads) catch e { fail BadInput { message: "{e}" } }
+  for name in forecast.unknown_names(orders.map(order => order.target) + [asked]) {
+    io.print_error("commitments: warning: {name}")
+  }
+
   Plan(forecast, orders) catch e { fail BadInput { message: "{e}" } }
 }
 
@@ -54,8 +59,10 @@ fn answer(command: Command) -> Text {
   match command {
     :plan(folder) => reports.deliveries(read_plan(folder))
     :shortfalls(folder) => reports.shortfalls(read_plan(folder))
-    :sellable(folder, Audience { shows, countries, weeks }) =>
-      "{read_plan(folder).sellable(Target { shows, countries, weeks })}\n"
+    :sellable(folder, Audience { shows, countries, weeks }) => {
+      target = Target { shows, countries, weeks }
+      "{read_plan(folder, target).sellable(target)}\n"
+    }
   }
 }
 

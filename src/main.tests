@@ -78,3 +78,16 @@ test "bad input is explained, and nothing is printed" with scenarios {
       == refused("in/episodes.csv: breaks: must be a whole number, on line 5")
   })
 }
+
+test "a name that no forecast has gets one warning, and the answer still comes" with scenarios {
+  with_example(() => {
+    write_file("in/orders.csv", orders + "a,A,1,5,,UK,\nb,B,1,5,,UK,\n")
+    warnings = """
+      commitments: warning: there's no forecast for the country "UK"
+      commitments: warning: there's no forecast for the show "cold cases"
+
+      """
+    expect run_command("sellable in --show 'cold cases'")
+      == CommandResult { stdout: "0\n", stderr: warnings }
+  })
+}

@@ -1,5 +1,5 @@
 // Turns forecast downloads and the breaks in each episode into plays that can be sold.
-import ./audience { Count, Slice }
+import ./audience { Count, Slice, Target }
 
 pub data Episode { show: Text, name: Text, breaks: Count }
 
@@ -74,4 +74,33 @@ fn plays_by_slice(breaks: Breaks, downloads: [Downloads]) -> Map<Slice, Count> {
   }
 
   totals
+}
+
+pub type UnknownName = show(Text) | country(Text)
+
+pub UnknownName is Shown {
+  fn text(self) -> Text {
+    match self {
+      :show(name) => "there's no forecast for the show \"{name}\""
+      :country(name) => "there's no forecast for the country \"{name}\""
+    }
+  }
+}
+
+// The names in these targets that no slice has. They're allowed, but are likely to be misspelled.
+pub fn Forecast.unknown_names(self, targets: [Target]) -> List<UnknownName> {
+  shows = Set.of(@supplies.map(supply => supply.slice.show))
+  countries = Set.of(@supplies.map(supply => supply.slice.country))
+  var unknown = Set<UnknownName>()
+  for target in targets {
+    for name in target.shows {
+      if not shows.has(name) { _ = unknown.add(:show(name)) }
+    }
+
+    for name in target.countries {
+      if not countries.has(name) { _ = unknown.add(:country(name)) }
+    }
+  }
+
+  unknown.keys()
 }
