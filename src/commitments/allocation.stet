@@ -17,20 +17,54 @@ pub type Allocation {
   // for another, so searches pass it by.
   is_stuck: List<Bool> = [],
 }
+  claim @is_stuck.size == @reaches.size
+
+  // An order only holds plays within its reach.
+  claim every slice, stock in @stocks {
+    every order: Size {
+      if stock.plays_of(order) > 0 { order < @reaches.size and @reaches[order].has(slice) }
+    }
+  }
+
+pub spec fn Allocation.total(self, order: Size) -> Int {
+  @stocks.sum(stock => stock.plays_of(order))
+}
+
+pub spec fn Allocation.has_capacities_of(self, other: Allocation) -> Bool {
+  @stocks.size == other.stocks.size
+    and every slice, stock in @stocks { stock.capacity == other.stocks[slice].capacity }
+}
+
+// Plays may have moved, but every order has the same total.
+spec fn Allocation.rearranges(self, before: Allocation) -> Bool {
+  @has_capacities_of(before) and every order: Size { @total(order) == before.total(order) }
+}
 
 pub fn Allocation.new(capacities: [Count]) -> Allocation {
+  claim result.reaches.is_empty() and result.stocks.size == capacities.size
+  claim every slice, stock in result.stocks { stock.capacity == capacities[slice] }
+
   Allocation { stocks: capacities.map(capacity => Stock(capacity)) }
 }
 
 // Adds an order, and returns how many of the plays that it wants it gets. Earlier orders may be
 // moved to make room for it, but each keeps its total.
 pub fn Allocation.add(edit self, take reach: Reach, wanted: Count) -> Count {
+  claim @has_capacities_of(old self) and @reaches == old @reaches + [old reach]
+  claim result <= wanted and result == @total(old @reaches.size)
+  claim every earlier in 0..old @reaches.size { @total(earlier) == (old self).total(earlier) }
+
   order = @reaches.size
+  prove @total(order) == 0 by { sum_bounds(@stocks, stock => stock.plays_of(order), 0, 0) }
   @reaches.push(reach)
   @is_stuck.push(false)
 
   var given = @take_spare(order, wanted)
   while given < wanted and not @is_stuck[order] {
+    invariant @has_capacities_of(old self)
+    invariant given <= wanted and given == @total(order)
+    invariant every earlier in 0..order { @total(earlier) == (old self).total(earlier) }
+
     match @find_room(order) {
       :chain(chain) => {
         @make_room(chain, wanted - given)
@@ -45,8 +79,16 @@ pub fn Allocation.add(edit self, take reach: Reach, wanted: Count) -> Count {
 
 // Gives an order up to `wanted` of the plays in its reach that nobody holds, and returns how many.
 fn Allocation.take_spare(edit self, order: Size, wanted: Count) -> Count {
+  claim @has_capacities_of(old self)
+  claim result <= wanted and @total(order) == (old self).total(order) + result
+  claim every other: Size { other == order or @total(other) == (old self).total(other) }
+
   var taken: Count = 0
   for slice in @reaches[order] {
+    invariant @has_capacities_of(old self)
+    invariant taken <= wanted and @total(order) == (old self).total(order) + taken
+    invariant every other: Size { other == order or @total(other) == (old self).total(other) }
+
     if taken == wanted { break }
     plays = min(wanted - taken, @stocks[slice].spare)
     @stocks[slice].assign(order, plays)
@@ -101,12 +143,18 @@ fn trace_back(visits: [Visit], last: Size) -> List<Size> {
 
 // Moves each order of a chain out of the next one's way, to free up to `needed` plays for the last.
 fn Allocation.make_room(edit self, chain: [Size], needed: Count) {
+  claim @rearranges(old self)
+
   var plays = needed
   for link in 1..chain.size {
     plays = min(plays, @plays_in_way(chain[link - 1], chain[link]))
   }
 
-  for link in 1..chain.size { @move_aside(chain[link - 1], chain[link], plays) }
+  for link in 1..chain.size {
+    invariant @rearranges(old self)
+
+    @move_aside(chain[link - 1], chain[link], plays)
+  }
 }
 
 // The plays that `holder` has within the reach of `blocked`.
@@ -116,12 +164,16 @@ fn Allocation.plays_in_way(self, holder: Size, blocked: Size) -> Count {
 
 // Moves up to `limit` of the plays that `holder` has within the reach of `blocked` to spare ones.
 fn Allocation.move_aside(edit self, holder: Size, blocked: Size, limit: Count) {
+  claim @rearranges(old self)
+
   // These are listed first, so that no play goes back to a slice that has just been cleared.
   openings = @reaches[holder].filter(slice => @stocks[slice].spare > 0)
   contested = copy @reaches[blocked]
 
   var left = limit, source: Size = 0, opening: Size = 0
   while left > 0 and source < contested.size and opening < openings.size {
+    invariant @rearranges(old self)
+
     (from, to) = (contested[source], openings[opening])
     left -= @move_plays(holder, from, to, left)
     if @stocks[to].spare == 0 { opening += 1 } else { source += 1 }
@@ -131,6 +183,9 @@ fn Allocation.move_aside(edit self, holder: Size, blocked: Size, limit: Count) {
 // Moves as many as it can of an order's plays between two slices, up to `limit`, and returns how
 // many.
 fn Allocation.move_plays(edit self, order: Size, from: Size, to: Size, limit: Count) -> Count {
+  proved require order < @reaches.size and @reaches[order].has(to)
+  claim @rearranges(old self)
+
   plays = min(limit, min(@stocks[from].plays_of(order), @stocks[to].spare))
   if plays == 0 { return 0 }
 

@@ -15,7 +15,12 @@ pub fn Stock.new(capacity: Count) -> Stock { Stock { capacity, spare: capacity, 
 pub fn Stock.plays_of(self, order: Size) -> Count { @held.get(order) else 0 }
 
 pub fn Stock.assign(edit self, order: Size, plays: Count) {
-  require plays <= @spare
+  proved require plays <= @spare
+  claim @capacity == old @capacity and @spare == old @spare - plays
+  claim @plays_of(order) == (old self).plays_of(order) + plays
+  claim every other: Size {
+    other == order or @plays_of(other) == (old self).plays_of(other)
+  }
 
   if plays == 0 { return }
   @held[order] = @plays_of(order) + plays
@@ -23,7 +28,12 @@ pub fn Stock.assign(edit self, order: Size, plays: Count) {
 }
 
 pub fn Stock.release(edit self, order: Size, plays: Count) {
-  require plays <= @plays_of(order)
+  proved require plays <= @plays_of(order)
+  claim @capacity == old @capacity and @spare == old @spare + plays
+  claim @plays_of(order) == (old self).plays_of(order) - plays
+  claim every other: Size {
+    other == order or @plays_of(other) == (old self).plays_of(other)
+  }
 
   left = @plays_of(order) - plays
   if left == 0 { _ = @held.swap_remove(order) } else { @held[order] = left }
