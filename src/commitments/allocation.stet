@@ -4,6 +4,7 @@
 // This is a maximum flow, found by shortest augmenting paths. A path runs from order to order, and
 // each of its steps moves plays in many slices at once, so small slices don't each need a search.
 import ./audience { Count }
+import ./search { Search }
 import ./stock { Stock }
 
 // The slices that an order may use. Orders with the same target can share one list.
@@ -104,41 +105,19 @@ type Room = chain(orders: List<Size>) | no_room(is_stuck: List<Bool>)
 
 // Searches breadth first, from an order to those that hold the plays in its reach.
 fn Allocation.find_room(self, needy: Size) -> Room {
-  var is_met = copy @is_stuck, is_searched = List.filled(@stocks.size, false)
-  var visits: List<Visit> = [Visit { order: needy, came_from: none }], next: Size = 0
-  is_met[needy] = true
-
-  while next < visits.size {
-    for slice in @reaches[visits[next].order] {
+  var search = Search(needy, @is_stuck), is_searched = List.filled(@stocks.size, false)
+  while search.current() is some(order) {
+    for slice in @reaches[order] {
       if is_searched[slice] { continue }
-      if @stocks[slice].spare > 0 { return :chain(trace_back(visits, next)) }
-
-      for holder, _ in @stocks[slice].held {
-        if is_met[holder] { continue }
-        is_met[holder] = true
-        visits.push(Visit { order: holder, came_from: next })
-      }
-
+      if @stocks[slice].spare > 0 { return :chain(search.trace_back()) }
+      search.meet_holders(@stocks[slice])
       is_searched[slice] = true
     }
 
-    next += 1
+    search.advance()
   }
 
-  :no_room(is_met)
-}
-
-// An order that a search has met, and the position of the visit whose order it's in the way of.
-data Visit { order: Size, came_from: Size? }
-
-fn trace_back(visits: [Visit], last: Size) -> List<Size> {
-  var chain: List<Size> = [visits[last].order], at = last
-  while visits[at].came_from is some(earlier) {
-    at = earlier
-    chain.push(visits[at].order)
-  }
-
-  chain
+  :no_room(search.is_met)
 }
 
 // Moves each order of a chain out of the next one's way, to free up to `needed` plays for the last.
