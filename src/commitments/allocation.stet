@@ -16,9 +16,10 @@ pub type Allocation {
 
   // An order is stuck if every play in its reach is held by stuck orders. It can never make room
   // for another, so searches pass it by.
-  is_stuck: List<Bool> = [],
+  pub readonly is_stuck: List<Bool> = [],
 }
   claim @is_stuck.size == @reaches.size
+  claim are_stuck(@is_stuck, @stocks, @reaches)
 
   // An order only holds plays within its reach.
   claim every slice, stock in @stocks {
@@ -26,6 +27,18 @@ pub type Allocation {
       if stock.plays_of(order) > 0 { order < @reaches.size and @reaches[order].has(slice) }
     }
   }
+
+spec fn are_stuck(group: [Bool], stocks: [Stock], reaches: [Reach]) -> Bool {
+  every order, reach in reaches {
+    every slice, stock in stocks {
+      if group.get(order) == true and reach.has(slice) { is_sold_out_to(group, stock) }
+    }
+  }
+}
+
+spec fn is_sold_out_to(group: [Bool], stock: Stock) -> Bool {
+  stock.spare == 0 and every holder, _ in stock.held { group.get(holder) == true }
+}
 
 pub spec fn Allocation.total(self, order: Size) -> Int {
   @stocks.sum(stock => stock.plays_of(order))
@@ -53,6 +66,7 @@ pub fn Allocation.new(capacities: [Count]) -> Allocation {
 pub fn Allocation.add(edit self, take reach: Reach, wanted: Count) -> Count {
   claim @has_capacities_of(old self) and @reaches == old @reaches + [old reach]
   claim result <= wanted and result == @total(old @reaches.size)
+  claim result == wanted or @is_stuck[old @reaches.size]
   claim every earlier in 0..old @reaches.size { @total(earlier) == (old self).total(earlier) }
 
   order = @reaches.size
@@ -105,9 +119,18 @@ type Room = chain(orders: List<Size>) | no_room(is_stuck: List<Bool>)
 
 // Searches breadth first, from an order to those that hold the plays in its reach.
 fn Allocation.find_room(self, needy: Size) -> Room {
+  claim if result is :no_room(group) {
+    group.size == @reaches.size and are_stuck(group, @stocks, @reaches)
+  }
+
   var search = Search(needy, @is_stuck), is_searched = List.filled(@stocks.size, false)
   while search.current() is some(order) {
-    for slice in @reaches[order] {
+    invariant @has_found_no_room(search, is_searched)
+
+    for at, slice in @reaches[order] {
+      invariant @has_found_no_room(search, is_searched) and search.current() == order
+      invariant every done in @reaches[order][..at] { is_searched.get(done) == true }
+
       if is_searched[slice] { continue }
       if @stocks[slice].spare > 0 { return :chain(search.trace_back()) }
       search.meet_holders(@stocks[slice])
@@ -118,6 +141,23 @@ fn Allocation.find_room(self, needy: Size) -> Room {
   }
 
   :no_room(search.is_met)
+}
+
+// The searched slices are sold out to orders that have been met. Each of those was stuck already,
+// has had all of its reach searched, or is still in the queue.
+spec fn Allocation.has_found_no_room(self, search: Search, is_searched: [Bool]) -> Bool {
+  search.is_met.size == @reaches.size
+    and is_searched.size == @stocks.size
+    and (every slice, stock in @stocks {
+      if is_searched[slice] { is_sold_out_to(search.is_met, stock) }
+    })
+    and every order, reach in @reaches {
+      if @is_stuck[order] {
+        search.is_met[order]
+      } else if search.is_done(order) {
+        every slice in reach { is_searched.get(slice) == true }
+      }
+    }
 }
 
 // Moves each order of a chain out of the next one's way, to free up to `needed` plays for the last.

@@ -15,10 +15,33 @@ pub fn Search.new(start: Size, take skipped: List<Bool>) -> Search {
 // The order that's being visited, or none when the queue has run out.
 pub fn Search.current(self) -> Size? { @visits.get(@position)?.order }
 
-pub fn Search.advance(edit self) { @position += 1 }
+// The order has been met, and isn't in the queue.
+pub spec fn Search.is_done(self, order: Int) -> Bool {
+  @is_met.get(order) == true and every at in @position..@visits.size { @visits[at].order != order }
+}
+
+pub fn Search.advance(edit self) {
+  claim every order: Size {
+    if @is_done(order) { (old self).is_done(order) or (old self).current() == order }
+  }
+
+  @position += 1
+}
 
 // Queues the stock's holders that are new to the search, as being in the current order's way.
 pub fn Search.meet_holders(edit self, stock: Stock) {
+  proved require @current() is not none
+  claim every holder, _ in stock.held { @is_met.get(holder) == true }
+  claim every order, was_met in old @is_met {
+    if was_met { @is_met.get(order) == true }
+  }
+
+  claim every order: Size {
+    if @is_done(order) { (old self).is_done(order) }
+  }
+
+  claim @current() == (old self).current()
+
   for holder, _ in stock.held {
     if @is_met[holder] { continue }
     @is_met[holder] = true
