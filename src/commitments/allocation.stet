@@ -3,6 +3,8 @@
 //
 // This is a maximum flow, found by shortest augmenting paths. A path runs from order to order, and
 // each of its steps moves plays in many slices at once, so small slices don't each need a search.
+part proofs/allocation
+
 import ./audience { Count }
 import ./search { Search }
 import ./stock { Stock }
@@ -211,4 +213,42 @@ fn Allocation.move_plays(edit self, order: Size, from: Size, to: Size, limit: Co
   @stocks[from].release(order, plays)
   @stocks[to].assign(order, plays)
   plays
+}
+
+// A rival is any other way to share the same slices among the same orders, in which an order gets
+// `rival[order][slice]` plays of a slice.
+pub spec fn Allocation.allows(self, rival: [List<Count>]) -> Bool {
+  rival.size == @reaches.size
+    and (every row in rival { row.size == @stocks.size })
+    and (every order, row in rival {
+      every slice, plays in row { plays == 0 or @reaches[order].has(slice) }
+    })
+    and every slice, stock in @stocks { rival.sum(row => row.get(slice) else 0) <= stock.capacity }
+}
+
+pub proof fn stuck_order_gains_only_from_others(
+  allocation: Allocation,
+  order: Size,
+  rival: [List<Count>],
+) {
+  require allocation.is_stuck.get(order) == true, allocation.allows(rival)
+  require every other, row in rival { other == order or row.sum() >= allocation.total(other) }
+  claim rival[order].sum() <= allocation.total(order)
+
+  group = allocation.is_stuck
+  orders = range_list(0, group.size)
+  ours = allocation.grid()
+  stuck_orders_cannot_gain(allocation, rival)
+  prove every other in 0..group.size { ours[other].sum() == allocation.total(other) }
+  sum_le(
+    orders,
+    other => group_row(group, if other == order { rival } else { ours }, other),
+    other => group_row(group, rival, other),
+  )
+  sum_differs_at(
+    orders,
+    order,
+    other => group_row(group, if other == order { rival } else { ours }, other),
+    other => group_row(group, ours, other),
+  )
 }
