@@ -2,6 +2,7 @@
 import ./allocation { Allocation, Reach }
 import ./audience { Count, Slice, Target }
 import ./forecast { Forecast, Supply }
+import ./promises { is_possible, is_reach_of, latest_order_has_its_most, stands_for }
 
 // A promise of plays to an advertiser. Priority 1 is higher than priority 2.
 pub data Order { id: Text, advertiser: Text, priority: Int, plays: Count, target: Target }
@@ -12,6 +13,34 @@ pub type Plan {
   pub readonly planned: List<Count>,  // the total that each of those orders gets
   allocation: Allocation,
 }
+  claim @planned.size == @orders.size and @allocation.reaches.size == @orders.size
+  claim stands_for(@allocation, @supplies, targets_of(@orders))
+  claim every order, plays in @planned { plays == @allocation.total(order) }
+
+  // Nobody gets more than they ordered.
+  claim every order, plays in @planned { plays <= @orders[order].plays }
+
+  claim every order in 0..@orders.size { is_fairly_served(order, @supplies, @orders, @planned) }
+
+spec fn targets_of(orders: [Order]) -> [Target] { orders.map(order => order.target) }
+
+// If the order is short, any rival that helps it takes plays from one of equal or higher priority.
+spec fn is_fairly_served(
+  order: Size,
+  supplies: [Supply],
+  orders: [Order],
+  planned: [Count],
+) -> Bool {
+  require order < planned.size <= orders.size
+
+  planned[order] == orders[order].plays or every rival: List<List<Count>> {
+    if is_possible(rival, supplies, targets_of(orders)) and rival[order].sum() > planned[order] {
+      any other in 0..order {
+        orders[other].priority <= orders[order].priority and rival[other].sum() < planned[other]
+      }
+    }
+  }
+}
 
 pub data RepeatedOrder { id: Text }
 
@@ -20,6 +49,14 @@ pub RepeatedOrder is Shown {
 }
 
 pub fn Plan.new(forecast: Forecast, signed: [Order]) -> Plan {
+  claim fails == any later, order in signed {
+    any earlier in 0..later { signed[earlier].id == order.id }
+  }
+
+  claim if succeeds {
+    result.supplies == forecast.supplies and is_permutation(result.orders, signed)
+  }
+
   var ids = Set<Text>()
   for order in signed {
     if not ids.add(order.id) { fail RepeatedOrder { id: order.id } }
@@ -30,17 +67,43 @@ pub fn Plan.new(forecast: Forecast, signed: [Order]) -> Plan {
 
 // Serves the orders in the sequence that they're given in.
 fn allocate(supplies: [Supply], take orders: List<Order>) -> Plan {
+  proved require every later, order in orders {
+    every earlier in 0..later { orders[earlier].priority <= order.priority }
+  }
+
+  claim result.supplies == supplies and result.orders == old orders
+
   var allocation = Allocation(supplies.map(supply => supply.plays))
   var planned = List<Count>(), reaches = Map<Target, Reach>()
-  for order in orders {
+  for at, order in orders {
+    invariant planned.size == at and allocation.reaches.size == at
+    invariant stands_for(allocation, supplies, targets_of(orders))
+    invariant every target, reach in reaches { is_reach_of(reach, target, supplies) }
+    invariant every done, plays in planned {
+      plays == allocation.total(done) and plays <= orders[done].plays
+    }
+
+    invariant every done in 0..at { is_fairly_served(done, supplies, orders, planned) }
+
     if not reaches.has(order.target) { reaches[order.target] = reach_of(order.target, supplies) }
     planned.push(allocation.add(reaches[order.target], order.plays))
+    prove every rival: List<List<Count>> {
+      if planned[at] < order.plays
+          and is_possible(rival, supplies, targets_of(orders))
+          and rival[at].sum() > planned[at] {
+        any other in 0..at { rival[other].sum() < planned[other] }
+      }
+    } by {
+      latest_order_has_its_most(allocation, supplies, targets_of(orders), at, rival)
+    }
   }
 
   Plan { supplies, orders, planned, allocation }
 }
 
 fn reach_of(target: Target, supplies: [Supply]) -> Reach {
+  claim is_reach_of(result, target, supplies)
+
   var reach = List<Size>()
   for slice, supply in supplies {
     if target.includes(supply.slice) { reach.push(slice) }
