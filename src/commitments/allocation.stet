@@ -7,7 +7,7 @@ part proofs/allocation
 
 import ./audience { Count }
 import ./search { Search }
-import ./stock { Stock }
+import ./stock { Stock, holdings_add_up }
 
 // The slices that an order may use. Orders with the same target can share one list.
 pub type Reach = Frozen<List<Size>>

@@ -14,6 +14,11 @@ pub Slice is Ordered
 pub data Target { shows: List<Text> = [], countries: List<Text> = [], weeks: Weeks? = none }
 
 pub fn Target.includes(self, slice: Slice) -> Bool {
+  claim result
+    == ((@shows.size == 0 or any show in @shows { show == slice.show })
+      and (@countries.size == 0 or any country in @countries { country == slice.country })
+      and if @weeks is some(weeks) { weeks.covers(slice.week) })
+
   if @weeks is some(weeks) and not (weeks.first <= slice.week <= weeks.last) { return false }
   allows(@shows, slice.show) and allows(@countries, slice.country)
 }

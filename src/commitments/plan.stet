@@ -3,6 +3,7 @@ import ./allocation { Allocation, Reach }
 import ./audience { Count, Slice, Target }
 import ./forecast { Forecast, Supply }
 import ./promises { is_possible, is_reach_of, latest_order_has_its_most, stands_for }
+import ./stock { holding_is_its_entry }
 
 // A promise of plays to an advertiser. Priority 1 is higher than priority 2.
 pub data Order { id: Text, advertiser: Text, priority: Int, plays: Count, target: Target }
@@ -120,19 +121,58 @@ pub data Share { order: Size, plays: Count }
 
 // The delivery plan, with an entry for each of `supplies`. Shares come by priority.
 pub fn Plan.deliveries(self) -> List<Delivery> {
+  claim result.size == @supplies.size
+  claim every at, delivery in result { @is_within_bounds(delivery, @supplies[at]) }
+  claim every order, plays in @planned {
+    result.sum(delivery => plays_for(order, delivery.shares)) == plays
+  }
+
   List.filled_by(@supplies.size, slice => @delivery(slice))
 }
 
 fn Plan.delivery(self, slice: Size) -> Delivery {
-  var shares = @allocation.stocks[slice].held.map((order, plays) => Share { order, plays })
+  proved require slice < @supplies.size
+  claim @is_within_bounds(result, @supplies[slice])
+  claim every order: Size {
+    plays_for(order, result.shares) == @allocation.stocks[slice].plays_of(order)
+  }
+
+  stock = @allocation.stocks[slice]
+  var shares = stock.held.map((order, plays) => Share { order, plays })
+  prove every order: Size { plays_for(order, shares) == stock.plays_of(order) } by {
+    holding_is_its_entry(stock, order)
+  }
+
   shares.sort_by(share => share.order)
   Delivery { slice: @supplies[slice].slice, shares }
+}
+
+// The delivery stays within the slice's forecast, and only goes to orders that target the slice.
+spec fn Plan.is_within_bounds(self, delivery: Delivery, supply: Supply) -> Bool {
+  delivery.slice == supply.slice
+    and delivery.shares.sum(share => share.plays) <= supply.plays
+    and every share in delivery.shares {
+      share.order < @orders.size and @orders[share.order].target.includes(delivery.slice)
+    }
+}
+
+spec fn plays_for(order: Int, shares: [Share]) -> Int {
+  shares.sum(share => if share.order == order { share.plays } else { 0 })
 }
 
 pub data Shortfall { order: Order, planned: Count, missing: Count }
 
 // The orders that can't be delivered in full, by priority.
 pub fn Plan.shortfalls(self) -> List<Shortfall> {
+  spec short = range_list(0, @orders.size).filter(at => @planned[at] != @orders[at].plays)
+
+  claim result.size == short.size
+  claim every row, at in short {
+    result[row].order == @orders[at]
+      and result[row].planned == @planned[at]
+      and result[row].planned + result[row].missing == @orders[at].plays
+  }
+
   var shortfalls = List<Shortfall>()
   for position, order in @orders {
     planned = @planned[position]

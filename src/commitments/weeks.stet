@@ -28,6 +28,12 @@ fn weeks_in(year: time.Year) -> Int { time.Date { year, month: 12, day: 28 }.iso
 // A run of weeks that includes both ends. It's written as 2027-W03..2027-W06, or as a single week.
 pub data Weeks { first: Week, last: Week } where first <= last
 
+pub spec fn Weeks.covers(self, week: Week) -> Bool {
+  @first.serial() <= week.serial() <= @last.serial()
+}
+
+spec fn Week.serial(self) -> Int { @year * 100 + @number }
+
 pub Weeks is Shown {
   fn text(self) -> Text {
     if @first == @last { "{@first}" } else { "{@first}..{@last}" }

@@ -43,40 +43,6 @@ proof fn total_is_sum_of_columns(group: [Bool], grid: [List<Count>], width: Size
   )
 }
 
-proof fn group_holds_all_of(stock: Stock, group: [Bool]) {
-  require is_sold_out_to(group, stock), group.size <= 1 << 48
-  claim range_list(0, group.size).sum(order => stock.plays_of(order)) == stock.capacity
-
-  entries = stock.held.entry_list()
-  orders = range_list(0, group.size)
-  prove every entry in entries {
-    entry.value == orders.sum(order => if entry.key == order { entry.value } else { 0 })
-  } by {
-    sum_differs_at(
-      orders,
-      entry.key,
-      order => if entry.key == order { entry.value } else { 0 },
-      _ => 0,
-    )
-  }
-
-  prove every order in orders {
-    stock.plays_of(order) == entries.sum(entry => if entry.key == order { entry.value } else { 0 })
-  } by {
-    if entries.find_where(entry => entry.key == order) is some(at) {
-      sum_differs_at(entries, at, entry => if entry.key == order { entry.value } else { 0 }, _ => 0)
-    }
-  }
-
-  sum_by_rows_or_columns(
-    entries,
-    orders,
-    (entry, order) => if entry.key == order { entry.value } else { 0 },
-    entry => entry.value,
-    order => stock.plays_of(order),
-  )
-}
-
 proof fn stuck_orders_cannot_gain_in(allocation: Allocation, rival: [List<Count>], slice: Size) {
   require allocation.allows(rival), slice < allocation.stocks.size
   claim group_column(allocation.is_stuck, rival, slice)
@@ -86,7 +52,7 @@ proof fn stuck_orders_cannot_gain_in(allocation: Allocation, rival: [List<Count>
   stock = allocation.stocks[slice]
   orders = range_list(0, group.size)
   if is_sold_out_to(group, stock) {
-    group_holds_all_of(stock, group)
+    holdings_add_up(stock, group.size)
     sum_same(
       orders,
       order => group_cell(group, allocation.grid(), order, slice),
