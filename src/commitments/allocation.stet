@@ -252,3 +252,19 @@ pub proof fn stuck_order_gains_only_from_others(
     other => group_row(group, ours, other),
   )
 }
+
+// The allocation itself, in the form of a rival.
+pub spec fn Allocation.grid(self) -> [List<Count>] {
+  range_list(0, @reaches.size).map(order => @stocks.map(stock => stock.plays_of(order)))
+}
+
+pub proof fn own_grid_is_allowed(allocation: Allocation) {
+  claim allocation.allows(allocation.grid())
+  claim every order, row in allocation.grid() { row.sum() == allocation.total(order) }
+
+  prove every slice, stock in allocation.stocks {
+    allocation.grid().sum(row => row.get(slice) else 0) <= stock.capacity
+  } by {
+    holdings_add_up(stock, allocation.reaches.size)
+  }
+}

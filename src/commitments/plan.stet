@@ -1,5 +1,5 @@
 // Plans the delivery of signed orders against a forecast. This is the library's entry point.
-import ./allocation { Allocation, Reach }
+import ./allocation { Allocation, Reach, own_grid_is_allowed }
 import ./audience { Count, Slice, Target }
 import ./forecast { Forecast, Supply }
 import ./promises { is_possible, is_reach_of, latest_order_has_its_most, stands_for }
@@ -187,6 +187,37 @@ pub fn Plan.shortfalls(self) -> List<Shortfall> {
 // The most plays that a new order for `target` could get without any signed order getting fewer.
 // Targets compete for the same plays, so the answers for several of them can't be added up.
 pub fn Plan.sellable(self, target: Target) -> Count {
+  claim any rival: List<List<Count>> {
+    @admits_newcomer(rival, target) and rival[@orders.size].sum() == result
+  }
+
+  // `Forecast.new` refuses a forecast of more plays than the largest Int.
+  claim result == Int.max_value() or every rival: List<List<Count>> {
+    if @admits_newcomer(rival, target) { rival[@orders.size].sum() <= result }
+  }
+
   var trial = copy @allocation
-  trial.add(reach_of(target, @supplies), Int.max_value())
+  plays = trial.add(reach_of(target, @supplies), Int.max_value())
+
+  spec targets = targets_of(@orders) + [target]
+  prove stands_for(trial, @supplies, targets)
+  prove @admits_newcomer(trial.grid(), target) and trial.grid()[@orders.size].sum() == plays by {
+    own_grid_is_allowed(trial)
+  }
+
+  prove every rival: List<List<Count>> {
+    if plays < Int.max_value() and @admits_newcomer(rival, target) {
+      rival[@orders.size].sum() <= plays
+    }
+  } by {
+    latest_order_has_its_most(trial, @supplies, targets, @orders.size, rival)
+  }
+
+  plays
+}
+
+// The rival has one more order, for `target`, and gives every signed one as much as this plan does.
+spec fn Plan.admits_newcomer(self, rival: [List<Count>], target: Target) -> Bool {
+  is_possible(rival, @supplies, targets_of(@orders) + [target])
+    and every order, plays in @planned { rival[order].sum() >= plays }
 }

@@ -20,10 +20,6 @@ spec fn group_total(group: [Bool], grid: [List<Count>]) -> Int {
   range_list(0, group.size).sum(order => group_row(group, grid, order))
 }
 
-spec fn Allocation.grid(self) -> [List<Count>] {
-  range_list(0, @reaches.size).map(order => @stocks.map(stock => stock.plays_of(order)))
-}
-
 proof fn total_is_sum_of_columns(group: [Bool], grid: [List<Count>], width: Size) {
   require every row in grid { row.size == width }
   claim group_total(group, grid)
