@@ -11,6 +11,10 @@ pub data Supply { slice: Slice, plays: Count }
 
 // The supply of each slice, in order of week, show and country.
 pub type Forecast { pub readonly supplies: List<Supply> }
+  // No slice is counted twice.
+  claim every later, supply in @supplies {
+    every earlier in 0..later { @supplies[earlier].slice != supply.slice }
+  }
 
 pub type ForecastError =
   | repeated_episode(Episode)
@@ -35,24 +39,60 @@ fn describe(show: Str, episode: Str) -> Text { "episode \"{episode}\" of \"{show
 
 // Each download carries one play in each of its episode's breaks.
 pub fn Forecast.new(episodes: [Episode], downloads: [Downloads]) -> Forecast {
+  claim if succeeds {
+    every supply in result.supplies {
+      supply.plays == forecast_plays(supply.slice, episodes, downloads)
+    }
+  }
+
+  claim if succeeds {
+    every row in downloads {
+      any supply in result.supplies { supply.slice == row.slice }
+    }
+  }
+
   // A row that was pasted twice would sell the same listeners twice.
   var seen = Set<(Slice, Text)>()
   for row in downloads {
     if not seen.add((row.slice, row.episode)) { fail ForecastError.repeated_downloads(row) }
   }
 
-  totals = plays_by_slice(breaks_by_episode(episodes), downloads)
+  totals = plays_by_slice(episodes, downloads)
   var supplies = totals.map((slice, plays) => Supply { slice, plays })
   supplies.sort_with((a, b) => a.slice < b.slice)
   Forecast { supplies }
+}
+
+spec fn forecast_plays(slice: Slice, episodes: [Episode], downloads: [Downloads]) -> Int {
+  downloads.sum(row => if row.slice == slice { plays_carried(row, episodes) } else { 0 })
+}
+
+spec fn plays_carried(row: Downloads, episodes: [Episode]) -> Int {
+  row.count * breaks_of(row.slice.show, row.episode, episodes)
+}
+
+spec fn breaks_of(show: Text, name: Text, episodes: [Episode]) -> Int {
+  episodes.sum(episode => if episode.show == show and episode.name == name {
+    episode.breaks
+  } else {
+    0
+  })
 }
 
 // The key is the name of a show and the name of one of its episodes.
 type Breaks = Map<(Text, Text), Count>
 
 fn breaks_by_episode(episodes: [Episode]) -> Breaks {
+  claim if succeeds {
+    every key, count in result { count == breaks_of(key.0, key.1, episodes) }
+  }
+
   var breaks = Breaks()
-  for episode in episodes {
+  for at, episode in episodes {
+    invariant every other: (Text, Text) {
+      (breaks.get(other) else 0) == breaks_of(other.0, other.1, episodes[..at])
+    }
+
     key = (episode.show, episode.name)
     if breaks.has(key) { fail ForecastError.repeated_episode(episode) }
     breaks[key] = episode.breaks
@@ -61,9 +101,24 @@ fn breaks_by_episode(episodes: [Episode]) -> Breaks {
   breaks
 }
 
-fn plays_by_slice(breaks: Breaks, downloads: [Downloads]) -> Map<Slice, Count> {
+fn plays_by_slice(episodes: [Episode], downloads: [Downloads]) -> Map<Slice, Count> {
+  claim if succeeds {
+    every slice, plays in result { plays == forecast_plays(slice, episodes, downloads) }
+  }
+
+  claim if succeeds {
+    every row in downloads { result.has(row.slice) }
+  }
+
+  breaks = breaks_by_episode(episodes)
   var totals = Map<Slice, Count>(), grand_total = 0
-  for row in downloads {
+  for at, row in downloads {
+    invariant every slice: Slice {
+      (totals.get(slice) else 0) == forecast_plays(slice, episodes, downloads[..at])
+    }
+
+    invariant every done in downloads[..at] { totals.has(done.slice) }
+
     per_download =
       breaks.get((row.slice.show, row.episode)) else fail ForecastError.unknown_episode(row)
     plays = row.count.checked_mul(per_download) else fail ForecastError.too_many_plays
