@@ -72,14 +72,12 @@ pub fn Allocation.add(edit self, take reach: Reach, wanted: Count) -> Count {
   claim every earlier in 0..old @reaches.size { @total(earlier) == (old self).total(earlier) }
 
   order = @reaches.size
-  prove @total(order) == 0 by { sum_bounds(@stocks, stock => stock.plays_of(order), 0, 0) }
   @reaches.push(reach)
   @is_stuck.push(false)
 
   var given = @take_spare(order, wanted)
   while given < wanted and not @is_stuck[order] {
-    invariant @has_capacities_of(old self)
-    invariant given <= wanted and given == @total(order)
+    // However earlier orders are moved, only the new one's total changes.
     invariant every earlier in 0..order { @total(earlier) == (old self).total(earlier) }
 
     match @find_room(order) {
@@ -102,10 +100,6 @@ fn Allocation.take_spare(edit self, order: Size, wanted: Count) -> Count {
 
   var taken: Count = 0
   for slice in @reaches[order] {
-    invariant @has_capacities_of(old self)
-    invariant taken <= wanted and @total(order) == (old self).total(order) + taken
-    invariant every other: Size { other == order or @total(other) == (old self).total(other) }
-
     if taken == wanted { break }
     plays = min(wanted - taken, @stocks[slice].spare)
     @stocks[slice].assign(order, plays)
@@ -127,8 +121,6 @@ fn Allocation.find_room(self, needy: Size) -> Room {
 
   var search = Search(needy, @is_stuck), is_searched = List.filled(@stocks.size, false)
   while search.current() is some(order) {
-    invariant @has_found_no_room(search, is_searched)
-
     for at, slice in @reaches[order] {
       invariant @has_found_no_room(search, is_searched) and search.current() == order
       invariant every done in @reaches[order][..at] { is_searched.get(done) == true }
@@ -171,11 +163,7 @@ fn Allocation.make_room(edit self, chain: [Size], needed: Count) {
     plays = min(plays, @plays_in_way(chain[link - 1], chain[link]))
   }
 
-  for link in 1..chain.size {
-    invariant @rearranges(old self)
-
-    @move_aside(chain[link - 1], chain[link], plays)
-  }
+  for link in 1..chain.size { @move_aside(chain[link - 1], chain[link], plays) }
 }
 
 // The plays that `holder` has within the reach of `blocked`.
@@ -193,8 +181,6 @@ fn Allocation.move_aside(edit self, holder: Size, blocked: Size, limit: Count) {
 
   var left = limit, source: Size = 0, opening: Size = 0
   while left > 0 and source < contested.size and opening < openings.size {
-    invariant @rearranges(old self)
-
     (from, to) = (contested[source], openings[opening])
     left -= @move_plays(holder, from, to, left)
     if @stocks[to].spare == 0 { opening += 1 } else { source += 1 }

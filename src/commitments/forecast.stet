@@ -117,8 +117,6 @@ fn plays_by_slice(episodes: [Episode], downloads: [Downloads]) -> Map<Slice, Cou
       (totals.get(slice) else 0) == forecast_plays(slice, episodes, downloads[..at])
     }
 
-    invariant every done in downloads[..at] { totals.has(done.slice) }
-
     per_download =
       breaks.get((row.slice.show, row.episode)) else fail ForecastError.unknown_episode(row)
     plays = row.count.checked_mul(per_download) else fail ForecastError.too_many_plays

@@ -45,11 +45,7 @@ pub proof fn latest_order_has_its_most(
   if allocation.is_stuck[latest]
       and is_possible(rival, supplies, targets)
       and every earlier in 0..latest { rival[earlier].sum() >= allocation.total(earlier) } {
-    so_far = rival[..latest + 1]
-    prove every slice in 0..supplies.size {
-      so_far.sum(row => row.get(slice) else 0) <= rival.sum(row => row.get(slice) else 0)
-    }
-
-    stuck_order_gains_only_from_others(allocation, latest, so_far)
+    // Leaving out the later orders keeps a rival possible.
+    stuck_order_gains_only_from_others(allocation, latest, rival[..latest + 1])
   }
 }

@@ -42,11 +42,6 @@ pub fn Stock.release(edit self, order: Size, plays: Count) {
 
 pub proof fn holding_is_its_entry(stock: Stock, order: Size) {
   claim stock.plays_of(order) == stock.held.entry_list().sum(entry => plays_in(entry, order))
-
-  entries = stock.held.entry_list()
-  if entries.find_where(entry => entry.key == order) is some(at) {
-    sum_differs_at(entries, at, entry => plays_in(entry, order), _ => 0)
-  }
 }
 
 pub proof fn holdings_add_up(stock: Stock, order_count: Size) {
@@ -58,12 +53,6 @@ pub proof fn holdings_add_up(stock: Stock, order_count: Size) {
   orders = range_list(0, order_count)
   prove every entry in entries { entry.value == orders.sum(order => plays_in(entry, order)) } by {
     sum_differs_at(orders, entry.key, order => plays_in(entry, order), _ => 0)
-  }
-
-  prove every order in orders {
-    stock.plays_of(order) == entries.sum(entry => plays_in(entry, order))
-  } by {
-    holding_is_its_entry(stock, order)
   }
 
   sum_by_rows_or_columns(

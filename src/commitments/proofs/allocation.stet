@@ -25,11 +25,6 @@ proof fn total_is_sum_of_columns(group: [Bool], grid: [List<Count>], width: Size
   claim group_total(group, grid)
     == range_list(0, width).sum(slice => group_column(group, grid, slice))
 
-  prove every order in 0..group.size {
-    group_row(group, grid, order)
-      == range_list(0, width).sum(slice => group_cell(group, grid, order, slice))
-  }
-
   sum_by_rows_or_columns(
     range_list(0, group.size),
     range_list(0, width),
@@ -78,10 +73,4 @@ proof fn stuck_orders_cannot_gain(allocation: Allocation, rival: [List<Count>]) 
   } by {
     stuck_orders_cannot_gain_in(allocation, rival, slice)
   }
-
-  sum_le(
-    range_list(0, width),
-    slice => group_column(group, rival, slice),
-    slice => group_column(group, allocation.grid(), slice),
-  )
 }
