@@ -43,6 +43,12 @@ spec fn is_fairly_served(
   }
 }
 
+// The first has the higher priority, or they tie and it's listed first.
+spec fn is_ahead_of(first: Order, second: Order, signed: [Order]) -> Bool {
+  first.priority < second.priority
+    or (first.priority == second.priority and appears_before(signed, first, second))
+}
+
 pub data RepeatedOrder { id: Text }
 
 pub RepeatedOrder is Shown {
@@ -56,6 +62,12 @@ pub fn Plan.new(forecast: Forecast, signed: [Order]) -> Plan {
 
   claim if succeeds {
     result.supplies == forecast.supplies and is_permutation(result.orders, signed)
+  }
+
+  claim if succeeds {
+    every later, order in result.orders {
+      every earlier in 0..later { is_ahead_of(result.orders[earlier], order, signed) }
+    }
   }
 
   var ids = Set<Text>()

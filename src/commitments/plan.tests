@@ -59,6 +59,21 @@ test "of two orders with the same priority, the first is filled first" {
   expect Plan(forecast_of([100]), orders).missing() == "a:40"
 }
 
+// A sort may keep the ties of a short list and still mix up those of a long one.
+test "among many orders, a shortage falls on the last listed of a priority" {
+  orders = List.filled_by(300, at => signed_order("{999 - at}", 3 - at % 3, 5 + at % 7, anyone))
+  (low, middle, high) = (
+    orders.filter(order => order.priority == 3),
+    orders.filter(order => order.priority == 2),
+    orders.filter(order => order.priority == 1),
+  )
+
+  filled = high + middle[..40]
+  plan = Plan(forecast_of([filled.sum(order => Int(order.plays)), 2]), orders)
+  expect plan.orders == high + middle + low
+  expect plan.planned == filled.map(order => order.plays) + [2] + List.filled(159, Count(0))
+}
+
 test "an order with no audience is short by all of its plays" {
   orders = [signed_order("a", 1, 70, second_week), signed_order("empty", 1, 0, second_week)]
   expect Plan(forecast_of([100, 100]), orders).missing() == "a:70"
@@ -134,6 +149,22 @@ test "no other plan helps an order without hurting its equal or better" (
       }
     }
   }
+}
+
+test "each order gets the most that's left by its betters and its earlier equals" (
+  supply: [Few; 3],
+  orders: [SmallOrder; 5],
+) {
+  var best = possible_totals(supply, orders).keys()
+  for priority in 0..=3 {
+    for at, order in orders {
+      if order.priority != priority { continue }
+      most = best.map(totals => totals[at]).max()
+      best.retain(totals => totals[at] == most)
+    }
+  }
+
+  expect best == [small_plan(supply, orders).listed_totals()]
 }
 
 test "an audience is sellable as far as its orders can move elsewhere" {
