@@ -1,4 +1,6 @@
 // Plans the delivery of signed orders against a forecast. This is the library's entry point.
+part proofs/plan
+
 import ./allocation { Allocation, Reach, own_grid_is_allowed }
 import ./audience { Count, Slice, Target }
 import ./forecast { Forecast, Supply }
@@ -76,6 +78,20 @@ pub fn Plan.new(forecast: Forecast, signed: [Order]) -> Plan {
   }
 
   allocate(forecast.supplies, signed.sorted_by(order => order.priority))
+}
+
+// Orders that are served later never cost an order a play. If two plans of the same forecast begin
+// with the same `count` orders, each of those gets the same total in both.
+pub proof fn later_orders_cost_nothing(one: Plan, other: Plan, count: Size) {
+  require one.supplies == other.supplies, count <= one.orders.size, count <= other.orders.size
+  require every at in 0..count { one.orders[at] == other.orders[at] }
+  claim every at in 0..count { one.planned[at] == other.planned[at] }
+
+  if count > 0 {
+    later_orders_cost_nothing(one, other, count - 1)
+    next_order_gets_no_less(one, other, count - 1)
+    next_order_gets_no_less(other, one, count - 1)
+  }
 }
 
 // Serves the orders in the sequence that they're given in.
