@@ -9,6 +9,16 @@ pub data Slice { week: Week, show: Text, country: Text }
 
 pub Slice is Ordered
 
+// This spells out what `<` has to mean, which otherwise depends on the order of the fields.
+pub spec fn Slice.comes_before(self, other: Slice) -> Bool {
+  if @week != other.week { return @week.serial() < other.week.serial() }
+  if @show != other.show { @show < other.show } else { @country < other.country }
+}
+
+pub proof fn slices_sort_as_stated(first: Slice, second: Slice) {
+  claim first.comes_before(second) == (first != second and not (second < first))
+}
+
 // The listeners that an advertiser wants. A part that's left out allows anyone, so `Target {}` is
 // the whole audience.
 pub data Target { shows: List<Text> = [], countries: List<Text> = [], weeks: Weeks? = none }

@@ -1,5 +1,5 @@
 // Turns forecast downloads and the breaks in each episode into plays that can be sold.
-import ./audience { Count, Slice, Target }
+import ./audience { Count, Slice, Target, slices_sort_as_stated }
 
 pub data Episode { show: Text, name: Text, breaks: Count }
 
@@ -14,6 +14,10 @@ pub type Forecast { pub readonly supplies: List<Supply> }
   // No slice is counted twice.
   claim every later, supply in @supplies {
     every earlier in 0..later { @supplies[earlier].slice != supply.slice }
+  }
+
+  claim every later, supply in @supplies {
+    every earlier in 0..later { @supplies[earlier].slice.comes_before(supply.slice) }
   }
 
 pub type ForecastError =
@@ -51,6 +55,12 @@ pub fn Forecast.new(episodes: [Episode], downloads: [Downloads]) -> Forecast {
     }
   }
 
+  claim if succeeds {
+    every supply in result.supplies {
+      any row in downloads { row.slice == supply.slice }
+    }
+  }
+
   // A row that was pasted twice would sell the same listeners twice.
   var seen = Set<(Slice, Text)>()
   for row in downloads {
@@ -60,7 +70,36 @@ pub fn Forecast.new(episodes: [Episode], downloads: [Downloads]) -> Forecast {
   totals = plays_by_slice(episodes, downloads)
   var supplies = totals.map((slice, plays) => Supply { slice, plays })
   supplies.sort_with((a, b) => a.slice < b.slice)
+  prove every later, supply in supplies {
+    every earlier in 0..later { supplies[earlier].slice.comes_before(supply.slice) }
+  } by {
+    slices_sort_as_stated(supplies[earlier].slice, supply.slice)
+  }
+
   Forecast { supplies }
+}
+
+pub proof fn order_of_rows_is_ignored(
+  episodes: [Episode],
+  downloads: [Downloads],
+  shuffled_episodes: [Episode],
+  shuffled_downloads: [Downloads],
+) {
+  require is_permutation(shuffled_episodes, episodes), is_permutation(shuffled_downloads, downloads)
+  claim if Forecast(episodes, downloads) returns one
+      and Forecast(shuffled_episodes, shuffled_downloads) returns other {
+    one.supplies == other.supplies
+  }
+
+  prove every slice: Slice {
+    forecast_plays(slice, episodes, downloads)
+      == forecast_plays(slice, shuffled_episodes, shuffled_downloads)
+  }
+
+  if Forecast(episodes, downloads) returns one
+      and Forecast(shuffled_episodes, shuffled_downloads) returns other {
+    same_members_sorted(one.supplies, other.supplies, (a, b) => a.slice.comes_before(b.slice))
+  }
 }
 
 spec fn forecast_plays(slice: Slice, episodes: [Episode], downloads: [Downloads]) -> Int {
@@ -108,6 +147,12 @@ fn plays_by_slice(episodes: [Episode], downloads: [Downloads]) -> Map<Slice, Cou
 
   claim if succeeds {
     every row in downloads { result.has(row.slice) }
+  }
+
+  claim if succeeds {
+    every slice, _ in result {
+      any row in downloads { row.slice == slice }
+    }
   }
 
   breaks = breaks_by_episode(episodes)

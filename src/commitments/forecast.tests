@@ -1,4 +1,6 @@
+import random
 import ./samples { slice_of }
+import ./weeks { Week }
 
 const catalog: List<Episode> = [
   Episode { show: "News", name: "long", breaks: 3 },
@@ -25,6 +27,22 @@ test "a slice has a play for each break of each download, and slices come in ord
     Supply { slice: slice_of("Sport", "US"), plays: 20 },
     Supply { slice: slice_of("News", "GB", 2), plays: 21 },
   ]
+}
+
+test "slices come by week, show and country, however the rows are shuffled" (seed: u64) {
+  in_order = [
+    Slice { week: Week { year: 2026, number: 53 }, show: "Sport", country: "US" },
+    slice_of("Sport", "US", 1),
+    slice_of("News", "US", 9),
+    slice_of("News", "GB", 10),
+    slice_of("News", "US", 10),
+    slice_of("Sport", "CA", 10),
+  ]
+
+  var rng = random.new(seed)
+  var rows = in_order.map(slice => Downloads { slice, episode: "long", count: 1 })
+  rng.shuffle(edit rows)
+  expect Forecast(catalog, rows).supplies.map(supply => supply.slice) == in_order
 }
 
 expect Forecast([], []).supplies.is_empty()

@@ -32,7 +32,7 @@ pub spec fn Weeks.covers(self, week: Week) -> Bool {
   @first.serial() <= week.serial() <= @last.serial()
 }
 
-spec fn Week.serial(self) -> Int { @year * 100 + @number }
+pub spec fn Week.serial(self) -> Int { @year * 100 + @number }
 
 pub Weeks is Shown {
   fn text(self) -> Text {
