@@ -20,6 +20,8 @@ pub type Forecast { pub readonly supplies: List<Supply> }
     every earlier in 0..later { @supplies[earlier].slice.comes_before(supply.slice) }
   }
 
+  claim @supplies.sum(supply => supply.plays) <= Int.max_value()
+
 pub type ForecastError =
   | repeated_episode(Episode)
   | unknown_episode(Downloads)
@@ -43,6 +45,9 @@ fn describe(show: Str, episode: Str) -> Text { "episode \"{episode}\" of \"{show
 
 // Each download carries one play in each of its episode's breaks.
 pub fn Forecast.new(episodes: [Episode], downloads: [Downloads]) -> Forecast {
+  claim terminates
+  claim never panics
+  claim succeeds == is_valid(episodes, downloads)
   claim if succeeds {
     every supply in result.supplies {
       supply.plays == forecast_plays(supply.slice, episodes, downloads)
@@ -102,6 +107,38 @@ pub proof fn order_of_rows_is_ignored(
   }
 }
 
+spec fn is_valid(episodes: [Episode], downloads: [Downloads]) -> Bool {
+  not repeats_an_episode(episodes)
+    and not repeats_a_row(downloads)
+    and can_be_counted(episodes, downloads)
+}
+
+spec fn repeats_an_episode(episodes: [Episode]) -> Bool {
+  any later, episode in episodes { is_listed(episode.show, episode.name, episodes[..later]) }
+}
+
+spec fn is_listed(show: Text, name: Text, episodes: [Episode]) -> Bool {
+  any episode in episodes { episode.show == show and episode.name == name }
+}
+
+spec fn repeats_a_row(downloads: [Downloads]) -> Bool {
+  any later, row in downloads {
+    any earlier in downloads[..later] {
+      earlier.slice == row.slice and earlier.episode == row.episode
+    }
+  }
+}
+
+// Every row's breaks are listed, and all of the plays together fit in an Int.
+spec fn can_be_counted(episodes: [Episode], downloads: [Downloads]) -> Bool {
+  (every row in downloads { is_listed(row.slice.show, row.episode, episodes) })
+    and all_plays(episodes, downloads) <= Int.max_value()
+}
+
+spec fn all_plays(episodes: [Episode], downloads: [Downloads]) -> Int {
+  downloads.sum(row => plays_carried(row, episodes))
+}
+
 spec fn forecast_plays(slice: Slice, episodes: [Episode], downloads: [Downloads]) -> Int {
   downloads.sum(row => if row.slice == slice { plays_carried(row, episodes) } else { 0 })
 }
@@ -122,6 +159,11 @@ spec fn breaks_of(show: Text, name: Text, episodes: [Episode]) -> Int {
 type Breaks = Map<(Text, Text), Count>
 
 fn breaks_by_episode(episodes: [Episode]) -> Breaks {
+  claim fails == repeats_an_episode(episodes)
+  claim if succeeds {
+    every key: (Text, Text) { result.has(key) == is_listed(key.0, key.1, episodes) }
+  }
+
   claim if succeeds {
     every key, count in result { count == breaks_of(key.0, key.1, episodes) }
   }
@@ -132,6 +174,12 @@ fn breaks_by_episode(episodes: [Episode]) -> Breaks {
       (breaks.get(other) else 0) == breaks_of(other.0, other.1, episodes[..at])
     }
 
+    invariant every other: (Text, Text) {
+      breaks.has(other) == is_listed(other.0, other.1, episodes[..at])
+    }
+
+    invariant not repeats_an_episode(episodes[..at])
+
     key = (episode.show, episode.name)
     if breaks.has(key) { fail ForecastError.repeated_episode(episode) }
     breaks[key] = episode.breaks
@@ -141,6 +189,8 @@ fn breaks_by_episode(episodes: [Episode]) -> Breaks {
 }
 
 fn plays_by_slice(episodes: [Episode], downloads: [Downloads]) -> Map<Slice, Count> {
+  claim succeeds == (not repeats_an_episode(episodes) and can_be_counted(episodes, downloads))
+  claim if succeeds { result.values().sum() <= Int.max_value() }
   claim if succeeds {
     every slice, plays in result { plays == forecast_plays(slice, episodes, downloads) }
   }
@@ -161,6 +211,9 @@ fn plays_by_slice(episodes: [Episode], downloads: [Downloads]) -> Map<Slice, Cou
     invariant every slice: Slice {
       (totals.get(slice) else 0) == forecast_plays(slice, episodes, downloads[..at])
     }
+
+    invariant grand_total == all_plays(episodes, downloads[..at])
+      and grand_total == totals.values().sum()
 
     per_download =
       breaks.get((row.slice.show, row.episode)) else fail ForecastError.unknown_episode(row)

@@ -63,3 +63,18 @@ test "a forecast that's too large to count is refused" {
   expect Forecast(catalog, [most, row("News", "short", "GB", 1)]) fails :too_many_plays
   expect Forecast(catalog, [row("News", "long", "US", 1 << 62)]) fails :too_many_plays
 }
+
+fn refusal(episodes: [Episode], rows: [Downloads]) -> Text {
+  _ = Forecast(episodes, rows) catch e { return "{e}" }
+  "accepted"
+}
+
+test "a refusal names what's wrong" {
+  good = row("Sport", "long", "US", 1)
+  again = row("News", "short", "GB", 1, week: 2)
+  expect refusal(catalog + [catalog[1]], [good]) == `episode "short" of "News" is listed twice`
+  expect refusal(catalog, [again, good, again])
+    == `episode "short" of "News" is forecast twice for GB in 2027-W02`
+  expect refusal(catalog, [good, row("News", "long", "US", 1 << 62)])
+    == "the forecast comes to more than 9223372036854775807 plays"
+}
