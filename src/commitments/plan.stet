@@ -4,7 +4,9 @@ part proofs/plan
 import ./allocation { Allocation, Reach, own_grid_is_allowed }
 import ./audience { Count, Slice, Target }
 import ./forecast { Forecast, Supply }
-import ./promises { is_possible, is_reach_of, latest_order_has_its_most, stands_for }
+import ./promises {
+  is_possible, is_reach_of, latest_order_has_its_most, no_order_exceeds_forecast, stands_for,
+}
 import ./stock { holding_is_its_entry }
 
 // A promise of plays to an advertiser. Priority 1 is higher than priority 2.
@@ -19,6 +21,7 @@ pub type Plan {
   claim @planned.size == @orders.size and @allocation.reaches.size == @orders.size
   claim stands_for(@allocation, @supplies, targets_of(@orders))
   claim every order, plays in @planned { plays == @allocation.total(order) }
+  claim @supplies.sum(supply => supply.plays) <= Int.max_value()
 
   // Nobody gets more than they ordered.
   claim every order, plays in @planned { plays <= @orders[order].plays }
@@ -100,6 +103,7 @@ fn allocate(supplies: [Supply], take orders: List<Order>) -> Plan {
     every earlier in 0..later { orders[earlier].priority <= order.priority }
   }
 
+  proved require supplies.sum(supply => supply.plays) <= Int.max_value()
   claim result.supplies == supplies and result.orders == old orders
 
   var allocation = Allocation(supplies.map(supply => supply.plays))
@@ -219,8 +223,7 @@ pub fn Plan.sellable(self, target: Target) -> Count {
     @admits_newcomer(rival, target) and rival[@orders.size].sum() == result
   }
 
-  // `Forecast.new` refuses a forecast of more plays than the largest Int.
-  claim result == Int.max_value() or every rival: List<List<Count>> {
+  claim every rival: List<List<Count>> {
     if @admits_newcomer(rival, target) { rival[@orders.size].sum() <= result }
   }
 
@@ -234,10 +237,9 @@ pub fn Plan.sellable(self, target: Target) -> Count {
   }
 
   prove every rival: List<List<Count>> {
-    if plays < Int.max_value() and @admits_newcomer(rival, target) {
-      rival[@orders.size].sum() <= plays
-    }
+    if @admits_newcomer(rival, target) { rival[@orders.size].sum() <= plays }
   } by {
+    no_order_exceeds_forecast(rival, @supplies, targets, @orders.size)
     latest_order_has_its_most(trial, @supplies, targets, @orders.size, rival)
   }
 

@@ -49,3 +49,17 @@ pub proof fn latest_order_has_its_most(
     stuck_order_gains_only_from_others(allocation, latest, rival[..latest + 1])
   }
 }
+
+pub proof fn no_order_exceeds_forecast(
+  rival: [List<Count>],
+  supplies: [Supply],
+  targets: [Target],
+  order: Size,
+) {
+  require is_possible(rival, supplies, targets), order < rival.size
+  claim rival[order].sum() <= supplies.sum(supply => supply.plays)
+
+  prove every slice, plays in rival[order] { plays <= supplies[slice].plays } by {
+    prove plays <= rival.sum(row => row.get(slice) else 0)
+  }
+}
