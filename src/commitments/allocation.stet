@@ -113,15 +113,43 @@ fn Allocation.take_spare(edit self, order: Size, wanted: Count) -> Count {
 // is the one that needs room. If there's no chain, every order that the search met is stuck too.
 type Room = chain(orders: List<Size>) | no_room(is_stuck: List<Bool>)
 
+spec fn Allocation.is_chain(self, chain: [Size]) -> Bool {
+  chain.size > 0
+    and @has_spare(chain[0])
+    and (every link in 1..chain.size { @is_in_way(chain[link - 1], chain[link]) })
+    and every later, order in chain {
+      order < @reaches.size and every earlier in 0..later { chain[earlier] != order }
+    }
+}
+
+spec fn Allocation.has_spare(self, order: Size) -> Bool {
+  order < @reaches.size
+    and any slice in @reaches[order] { slice < @stocks.size and @stocks[slice].spare > 0 }
+}
+
+spec fn Allocation.is_in_way(self, holder: Size, blocked: Size) -> Bool {
+  blocked < @reaches.size and any slice in @reaches[blocked] {
+    slice < @stocks.size and @stocks[slice].plays_of(holder) > 0
+  }
+}
+
 // Searches breadth first, from an order to those that hold the plays in its reach.
 fn Allocation.find_room(self, needy: Size) -> Room {
+  claim terminates
+  claim if result is :chain(chain) { @is_chain(chain) and chain.last() == needy }
   claim if result is :no_room(group) {
-    group.size == @reaches.size and are_stuck(group, @stocks, @reaches)
+    group.size == @reaches.size and are_stuck(group, @stocks, @reaches) and group[needy]
   }
 
   var search = Search(needy, @is_stuck), is_searched = List.filled(@stocks.size, false)
   while search.current() is some(order) {
+    invariant search.start() == needy and @has_true_links(search)
+    decreases search.visits_left()
+
+    spec visits_left = search.visits_left()
     for at, slice in @reaches[order] {
+      invariant search.start() == needy and @has_true_links(search)
+      invariant search.visits_left() == visits_left
       invariant @has_found_no_room(search, is_searched) and search.current() == order
       invariant every done in @reaches[order][..at] { is_searched.get(done) == true }
 
@@ -152,6 +180,12 @@ spec fn Allocation.has_found_no_room(self, search: Search, is_searched: [Bool]) 
         every slice in reach { is_searched.get(slice) == true }
       }
     }
+}
+
+spec fn Allocation.has_true_links(self, search: Search) -> Bool {
+  every holder: Size, blocked: Size {
+    if search.has_link(holder, blocked) { @is_in_way(holder, blocked) }
+  }
 }
 
 // Moves each order of a chain out of the next one's way, to free up to `needed` plays for the last.
