@@ -56,6 +56,13 @@ spec fn Allocation.rearranges(self, before: Allocation) -> Bool {
   @has_capacities_of(before) and every order: Size { @total(order) == before.total(order) }
 }
 
+// The order has the same plays in every slice.
+spec fn Allocation.leaves_alone(self, order: Size, before: Allocation) -> Bool {
+  @stocks.size == before.stocks.size and every slice, stock in @stocks {
+    stock.plays_of(order) == before.stocks[slice].plays_of(order)
+  }
+}
+
 pub fn Allocation.new(capacities: [Count]) -> Allocation {
   claim result.reaches.is_empty() and result.stocks.size == capacities.size
   claim every slice, stock in result.stocks { stock.capacity == capacities[slice] }
@@ -66,6 +73,7 @@ pub fn Allocation.new(capacities: [Count]) -> Allocation {
 // Adds an order, and returns how many of the plays that it wants it gets. Earlier orders may be
 // moved to make room for it, but each keeps its total.
 pub fn Allocation.add(edit self, take reach: Reach, wanted: Count) -> Count {
+  claim terminates
   claim @has_capacities_of(old self) and @reaches == old @reaches + [old reach]
   claim result <= wanted and result == @total(old @reaches.size)
   claim result == wanted or @is_stuck[old @reaches.size]
@@ -79,6 +87,9 @@ pub fn Allocation.add(edit self, take reach: Reach, wanted: Count) -> Count {
   while given < wanted and not @is_stuck[order] {
     // However earlier orders are moved, only the new one's total changes.
     invariant every earlier in 0..order { @total(earlier) == (old self).total(earlier) }
+
+    // Each pass wins at least one play, or finds that the order is stuck.
+    decreases wanted - given + if @is_stuck[order] { 0 } else { 1 }
 
     match @find_room(order) {
       :chain(chain) => {
@@ -97,9 +108,14 @@ fn Allocation.take_spare(edit self, order: Size, wanted: Count) -> Count {
   claim @has_capacities_of(old self)
   claim result <= wanted and @total(order) == (old self).total(order) + result
   claim every other: Size { other == order or @total(other) == (old self).total(other) }
+  claim if wanted > 0 and (old self).has_spare(order) { result > 0 }
 
   var taken: Count = 0
-  for slice in @reaches[order] {
+  for at, slice in @reaches[order] {
+    invariant taken > 0 or identical(@stocks, old @stocks)
+    invariant taken > 0
+      or every done in @reaches[order][..at] { done < @stocks.size and @stocks[done].spare == 0 }
+
     if taken == wanted { break }
     plays = min(wanted - taken, @stocks[slice].spare)
     @stocks[slice].assign(order, plays)
@@ -190,24 +206,40 @@ spec fn Allocation.has_true_links(self, search: Search) -> Bool {
 
 // Moves each order of a chain out of the next one's way, to free up to `needed` plays for the last.
 fn Allocation.make_room(edit self, chain: [Size], needed: Count) {
+  proved require @is_chain(chain) and needed > 0
+  claim terminates
   claim @rearranges(old self)
+  claim @has_spare(chain[chain.size - 1])
 
   var plays = needed
   for link in 1..chain.size {
+    invariant plays > 0
+
     plays = min(plays, @plays_in_way(chain[link - 1], chain[link]))
   }
 
-  for link in 1..chain.size { @move_aside(chain[link - 1], chain[link], plays) }
+  for link in 1..chain.size {
+    invariant @has_spare(chain[link - 1])
+    invariant every later in link - 1..chain.size { @leaves_alone(chain[later], old self) }
+
+    @move_aside(chain[link - 1], chain[link], plays)
+  }
 }
 
 // The plays that `holder` has within the reach of `blocked`.
 fn Allocation.plays_in_way(self, holder: Size, blocked: Size) -> Count {
+  claim if @is_in_way(holder, blocked) { result > 0 }
+
   @reaches[blocked].sum(slice => @stocks[slice].plays_of(holder))
 }
 
 // Moves up to `limit` of the plays that `holder` has within the reach of `blocked` to spare ones.
 fn Allocation.move_aside(edit self, holder: Size, blocked: Size, limit: Count) {
+  proved require @has_spare(holder) and @is_in_way(holder, blocked) and limit > 0
+  claim terminates
   claim @rearranges(old self)
+  claim @has_spare(blocked)
+  claim every other: Size { other == holder or @leaves_alone(other, old self) }
 
   // These are listed first, so that no play goes back to a slice that has just been cleared.
   openings = @reaches[holder].filter(slice => @stocks[slice].spare > 0)
@@ -215,6 +247,17 @@ fn Allocation.move_aside(edit self, holder: Size, blocked: Size, limit: Count) {
 
   var left = limit, source: Size = 0, opening: Size = 0
   while left > 0 and source < contested.size and opening < openings.size {
+    invariant every other: Size { other == holder or @leaves_alone(other, old self) }
+    invariant @has_spare(blocked)
+      or (identical(@stocks, old @stocks)
+        and left == limit
+        and opening == 0
+        and every done in contested[..source] {
+          done < @stocks.size and @stocks[done].plays_of(holder) == 0
+        })
+
+    decreases contested.size - source + openings.size - opening
+
     (from, to) = (contested[source], openings[opening])
     left -= @move_plays(holder, from, to, left)
     if @stocks[to].spare == 0 { opening += 1 } else { source += 1 }
@@ -226,6 +269,7 @@ fn Allocation.move_aside(edit self, holder: Size, blocked: Size, limit: Count) {
 fn Allocation.move_plays(edit self, order: Size, from: Size, to: Size, limit: Count) -> Count {
   proved require order < @reaches.size and @reaches[order].has(to)
   claim @rearranges(old self)
+  claim every other: Size { other == order or @leaves_alone(other, old self) }
 
   plays = min(limit, min(@stocks[from].plays_of(order), @stocks[to].spare))
   if plays == 0 { return 0 }

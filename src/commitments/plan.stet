@@ -61,6 +61,7 @@ pub RepeatedOrder is Shown {
 }
 
 pub fn Plan.new(forecast: Forecast, signed: [Order]) -> Plan {
+  claim terminates
   claim fails == any later, order in signed {
     any earlier in 0..later { signed[earlier].id == order.id }
   }
@@ -153,6 +154,7 @@ pub data Share { order: Size, plays: Count }
 
 // The delivery plan, with an entry for each of `supplies`. Shares come by priority.
 pub fn Plan.deliveries(self) -> List<Delivery> {
+  claim terminates
   claim result.size == @supplies.size
   claim every at, delivery in result { @is_within_bounds(delivery, @supplies[at]) }
   claim every order, plays in @planned {
@@ -198,6 +200,7 @@ pub data Shortfall { order: Order, planned: Count, missing: Count }
 pub fn Plan.shortfalls(self) -> List<Shortfall> {
   spec short = range_list(0, @orders.size).filter(at => @planned[at] != @orders[at].plays)
 
+  claim terminates
   claim result.size == short.size
   claim every row, at in short {
     result[row].order == @orders[at]
@@ -219,6 +222,7 @@ pub fn Plan.shortfalls(self) -> List<Shortfall> {
 // The most plays that a new order for `target` could get without any signed order getting fewer.
 // Targets compete for the same plays, so the answers for several of them can't be added up.
 pub fn Plan.sellable(self, target: Target) -> Count {
+  claim terminates
   claim any rival: List<List<Count>> {
     @admits_newcomer(rival, target) and rival[@orders.size].sum() == result
   }
