@@ -22,6 +22,9 @@ pub type Allocation {
 }
   claim @is_stuck.size == @reaches.size
   claim are_stuck(@is_stuck, @stocks, @reaches)
+  claim every reach in @reaches { is_well_formed(reach, @stocks.size) }
+
+  claim every order: Size { @total(order) <= Int.max_value() }
 
   // An order only holds plays within its reach.
   claim every slice, stock in @stocks {
@@ -29,6 +32,13 @@ pub type Allocation {
       if stock.plays_of(order) > 0 { order < @reaches.size and @reaches[order].has(slice) }
     }
   }
+
+// It lists slices that exist, in rising order, and so none of them twice.
+pub spec fn is_well_formed(reach: Reach, slice_count: Int) -> Bool {
+  every later, slice in reach {
+    slice < slice_count and every earlier in 0..later { reach[earlier] < slice }
+  }
+}
 
 spec fn are_stuck(group: [Bool], stocks: [Stock], reaches: [Reach]) -> Bool {
   every order, reach in reaches {
@@ -73,7 +83,9 @@ pub fn Allocation.new(capacities: [Count]) -> Allocation {
 // Adds an order, and returns how many of the plays that it wants it gets. Earlier orders may be
 // moved to make room for it, but each keeps its total.
 pub fn Allocation.add(edit self, take reach: Reach, wanted: Count) -> Count {
+  proved require is_well_formed(reach, @stocks.size)
   claim terminates
+  claim never panics
   claim @has_capacities_of(old self) and @reaches == old @reaches + [old reach]
   claim result <= wanted and result == @total(old @reaches.size)
   claim result == wanted or @is_stuck[old @reaches.size]
@@ -105,6 +117,8 @@ pub fn Allocation.add(edit self, take reach: Reach, wanted: Count) -> Count {
 
 // Gives an order up to `wanted` of the plays in its reach that nobody holds, and returns how many.
 fn Allocation.take_spare(edit self, order: Size, wanted: Count) -> Count {
+  proved require order < @reaches.size and @total(order) + wanted <= Int.max_value()
+  claim never panics
   claim @has_capacities_of(old self)
   claim result <= wanted and @total(order) == (old self).total(order) + result
   claim every other: Size { other == order or @total(other) == (old self).total(other) }
@@ -151,7 +165,9 @@ spec fn Allocation.is_in_way(self, holder: Size, blocked: Size) -> Bool {
 
 // Searches breadth first, from an order to those that hold the plays in its reach.
 fn Allocation.find_room(self, needy: Size) -> Room {
+  proved require needy < @reaches.size
   claim terminates
+  claim never panics
   claim if result is :chain(chain) { @is_chain(chain) and chain.last() == needy }
   claim if result is :no_room(group) {
     group.size == @reaches.size and are_stuck(group, @stocks, @reaches) and group[needy]
@@ -208,6 +224,7 @@ spec fn Allocation.has_true_links(self, search: Search) -> Bool {
 fn Allocation.make_room(edit self, chain: [Size], needed: Count) {
   proved require @is_chain(chain) and needed > 0
   claim terminates
+  claim never panics
   claim @rearranges(old self)
   claim @has_spare(chain[chain.size - 1])
 
@@ -228,7 +245,17 @@ fn Allocation.make_room(edit self, chain: [Size], needed: Count) {
 
 // The plays that `holder` has within the reach of `blocked`.
 fn Allocation.plays_in_way(self, holder: Size, blocked: Size) -> Count {
+  proved require blocked < @reaches.size
+  claim never panics
   claim if @is_in_way(holder, blocked) { result > 0 }
+
+  proof reach_holds_at_most_total(@stocks, @reaches[blocked], holder)
+  prove @total(holder) <= Int.max_value()
+  prove every slice in @reaches[blocked] { slice < @stocks.size }
+  prove @reaches[blocked].sum(slice => @stocks[slice].plays_of(holder)) <= Int.max_value()
+  prove every n in 0..=@reaches[blocked].size {
+    0 <= @reaches[blocked][..n].sum(slice => @stocks[slice].plays_of(holder)) <= Int.max_value()
+  }
 
   @reaches[blocked].sum(slice => @stocks[slice].plays_of(holder))
 }
@@ -237,6 +264,7 @@ fn Allocation.plays_in_way(self, holder: Size, blocked: Size) -> Count {
 fn Allocation.move_aside(edit self, holder: Size, blocked: Size, limit: Count) {
   proved require @has_spare(holder) and @is_in_way(holder, blocked) and limit > 0
   claim terminates
+  claim never panics
   claim @rearranges(old self)
   claim @has_spare(blocked)
   claim every other: Size { other == holder or @leaves_alone(other, old self) }

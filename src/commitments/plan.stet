@@ -62,6 +62,7 @@ pub RepeatedOrder is Shown {
 
 pub fn Plan.new(forecast: Forecast, signed: [Order]) -> Plan {
   claim terminates
+  claim never panics
   claim fails == any later, order in signed {
     any earlier in 0..later { signed[earlier].id == order.id }
   }
@@ -155,6 +156,7 @@ pub data Share { order: Size, plays: Count }
 // The delivery plan, with an entry for each of `supplies`. Shares come by priority.
 pub fn Plan.deliveries(self) -> List<Delivery> {
   claim terminates
+  claim never panics
   claim result.size == @supplies.size
   claim every at, delivery in result { @is_within_bounds(delivery, @supplies[at]) }
   claim every order, plays in @planned {
@@ -201,6 +203,7 @@ pub fn Plan.shortfalls(self) -> List<Shortfall> {
   spec short = range_list(0, @orders.size).filter(at => @planned[at] != @orders[at].plays)
 
   claim terminates
+  claim never panics
   claim result.size == short.size
   claim every row, at in short {
     result[row].order == @orders[at]
@@ -223,6 +226,7 @@ pub fn Plan.shortfalls(self) -> List<Shortfall> {
 // Targets compete for the same plays, so the answers for several of them can't be added up.
 pub fn Plan.sellable(self, target: Target) -> Count {
   claim terminates
+  claim never panics
   claim any rival: List<List<Count>> {
     @admits_newcomer(rival, target) and rival[@orders.size].sum() == result
   }

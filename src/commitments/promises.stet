@@ -1,6 +1,6 @@
 // The terms that a plan's claims are stated in. A rival is any way at all to deliver the orders, in
 // which an order gets `rival[order][slice]` plays of a slice.
-import ./allocation { Allocation, Reach, stuck_order_gains_only_from_others }
+import ./allocation { Allocation, Reach, is_well_formed, stuck_order_gains_only_from_others }
 import ./audience { Count, Target }
 import ./forecast { Supply }
 
@@ -15,7 +15,8 @@ pub spec fn is_possible(rival: [List<Count>], supplies: [Supply], targets: [Targ
 }
 
 pub spec fn is_reach_of(reach: Reach, target: Target, supplies: [Supply]) -> Bool {
-  every slice, supply in supplies { reach.has(slice) == target.includes(supply.slice) }
+  is_well_formed(reach, supplies.size)
+    and every slice, supply in supplies { reach.has(slice) == target.includes(supply.slice) }
 }
 
 // The allocation's numbers stand for these slices, and for as many of the targets as it has orders.

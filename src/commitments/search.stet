@@ -18,6 +18,7 @@ pub type Search { pub readonly is_met: List<Bool>, visits: List<Visit>, position
 
 // Starts at one order, and treats those in `skipped` as met already.
 pub fn Search.new(start: Size, take skipped: List<Bool>) -> Search {
+  proved require start < skipped.size
   claim result.start() == start
   claim every holder: Size, blocked: Size { not result.has_link(holder, blocked) }
 
@@ -64,6 +65,8 @@ pub fn Search.advance(edit self) {
 // Queues the stock's holders that are new to the search, as being in the current order's way.
 pub fn Search.meet_holders(edit self, stock: Stock) {
   proved require @current() is not none
+  proved require every holder, _ in stock.held { holder < @is_met.size }
+  claim never panics
   claim every holder, _ in stock.held { @is_met.get(holder) == true }
   claim every order, was_met in old @is_met {
     if was_met { @is_met.get(order) == true }
@@ -92,6 +95,7 @@ pub fn Search.meet_holders(edit self, stock: Stock) {
 pub fn Search.trace_back(self) -> List<Size> {
   proved require @current() is not none
   claim terminates
+  claim never panics
   claim result.first() == @current() and result.last() == @start()
   claim every link in 1..result.size { @has_link(result[link - 1], result[link]) }
   claim every later, order in result {

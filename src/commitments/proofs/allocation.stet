@@ -74,3 +74,22 @@ proof fn stuck_orders_cannot_gain(allocation: Allocation, rival: [List<Count>]) 
     stuck_orders_cannot_gain_in(allocation, rival, slice)
   }
 }
+
+// No slice is counted twice, so adding up a holder's plays over a reach can't overflow.
+proof fn reach_holds_at_most_total(stocks: [Stock], reach: [Size], holder: Size) {
+  require every later, slice in reach {
+    slice < stocks.size and every earlier in 0..later { reach[earlier] < slice }
+  }
+
+  claim reach.sum(slice => stocks[slice].plays_of(holder))
+    <= stocks.sum(stock => stock.plays_of(holder))
+
+  if reach.last() is some(last) {
+    reach_holds_at_most_total(stocks[..last], reach[..reach.size - 1], holder)
+    sum_same(
+      reach[..reach.size - 1],
+      slice => stocks[slice].plays_of(holder),
+      slice => stocks[..last][slice].plays_of(holder),
+    )
+  }
+}
