@@ -73,6 +73,27 @@ spec fn Allocation.leaves_alone(self, order: Size, before: Allocation) -> Bool {
   }
 }
 
+// If the order has plays in a slice, it has all that were spare in the earlier slices of its reach.
+spec fn Allocation.took_earliest_first(self, order: Size, before: [Stock]) -> Bool {
+  require order < @reaches.size and before.size == @stocks.size
+
+  every slice, stock in @stocks {
+    every earlier in 0..slice {
+      if stock.plays_of(order) > 0 and @reaches[order].has(earlier) {
+        @stocks[earlier].plays_of(order) >= before[earlier].spare
+      }
+    }
+  }
+}
+
+spec fn Allocation.took_all_spare(self, order: Size, before: [Stock]) -> Bool {
+  require order < @reaches.size and before.size == @stocks.size
+
+  every slice, stock in @stocks {
+    if @reaches[order].has(slice) { stock.plays_of(order) >= before[slice].spare }
+  }
+}
+
 pub fn Allocation.new(capacities: [Count]) -> Allocation {
   claim result.reaches.is_empty() and result.stocks.size == capacities.size
   claim every slice, stock in result.stocks { stock.capacity == capacities[slice] }
@@ -90,6 +111,7 @@ pub fn Allocation.add(edit self, take reach: Reach, wanted: Count) -> Count {
   claim result <= wanted and result == @total(old @reaches.size)
   claim result == wanted or @is_stuck[old @reaches.size]
   claim every earlier in 0..old @reaches.size { @total(earlier) == (old self).total(earlier) }
+  claim @took_earliest_first(old @reaches.size, old @stocks)
 
   order = @reaches.size
   @reaches.push(reach)
@@ -99,6 +121,9 @@ pub fn Allocation.add(edit self, take reach: Reach, wanted: Count) -> Count {
   while given < wanted and not @is_stuck[order] {
     // However earlier orders are moved, only the new one's total changes.
     invariant every earlier in 0..order { @total(earlier) == (old self).total(earlier) }
+
+    invariant @took_all_spare(order, old @stocks) or given == wanted
+    invariant @took_earliest_first(order, old @stocks)
 
     // Each pass wins at least one play, or finds that the order is stuck.
     decreases wanted - given + if @is_stuck[order] { 0 } else { 1 }
@@ -123,12 +148,31 @@ fn Allocation.take_spare(edit self, order: Size, wanted: Count) -> Count {
   claim result <= wanted and @total(order) == (old self).total(order) + result
   claim every other: Size { other == order or @total(other) == (old self).total(other) }
   claim if wanted > 0 and (old self).has_spare(order) { result > 0 }
+  claim result == wanted or @took_all_spare(order, old @stocks)
+  claim if (old self).total(order) == 0 { @took_earliest_first(order, old @stocks) }
+  claim every slice, stock in @stocks {
+    stock.plays_of(order) >= (old @stocks)[slice].plays_of(order)
+  }
 
   var taken: Count = 0
   for at, slice in @reaches[order] {
     invariant taken > 0 or identical(@stocks, old @stocks)
     invariant taken > 0
       or every done in @reaches[order][..at] { done < @stocks.size and @stocks[done].spare == 0 }
+
+    invariant every number, stock in @stocks {
+      stock.plays_of(order) >= (old @stocks)[number].plays_of(order)
+    }
+
+    invariant every number, stock in @stocks {
+      @reaches[order][..at].has(number) or identical(stock, (old @stocks)[number])
+    }
+
+    invariant taken == wanted or every done in @reaches[order][..at] {
+      @stocks[done].plays_of(order) >= (old @stocks)[done].spare
+    }
+
+    invariant if (old self).total(order) == 0 { @took_earliest_first(order, old @stocks) }
 
     if taken == wanted { break }
     plays = min(wanted - taken, @stocks[slice].spare)
@@ -226,7 +270,7 @@ fn Allocation.make_room(edit self, chain: [Size], needed: Count) {
   claim terminates
   claim never panics
   claim @rearranges(old self)
-  claim @has_spare(chain[chain.size - 1])
+  claim @has_spare(chain[chain.size - 1]) and @leaves_alone(chain[chain.size - 1], old self)
 
   var plays = needed
   for link in 1..chain.size {

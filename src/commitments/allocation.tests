@@ -74,3 +74,17 @@ test "each order gets the most that Hall's theorem allows, and keeps it" (seed: 
     for slice, stock in allocation.stocks { expect stock.held.values().sum() <= capacities[slice] }
   }
 }
+
+test "after any moves, no order has plays past a slice of its reach that has some spare" (
+  seed: u64,
+) {
+  var rng = random.new(seed)
+  var allocation = Allocation(List.filled_by(slice_count, _ => Count(rng.below(16))))
+  for _ in 0..16 {
+    _ = allocation.add(reach(members(rng.below(128) & rng.below(128))), Count(rng.below(12)))
+    for order, slices in allocation.reaches {
+      first_spare = slices.find_where(slice => allocation.stocks[slice].spare > 0) else continue
+      expect slices[first_spare + 1..].all(slice => allocation.stocks[slice].plays_of(order) == 0)
+    }
+  }
+}

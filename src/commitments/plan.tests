@@ -167,6 +167,24 @@ test "each order gets the most that's left by its betters and its earlier equals
   expect best == [small_plan(supply, orders).listed_totals()]
 }
 
+test "spare plays are taken by week, and then by show and country" {
+  for (wanted, shares) in [(4, [4, 0, 0]), (14, [10, 4, 0]), (24, [10, 10, 4])] {
+    plan = Plan(forecast_of([10, 10, 10]), [signed_order("a", 1, wanted, anyone)])
+    expect plan.deliveries().map(delivery => delivery.shares.sum(share => Int(share.plays)))
+      == shares
+  }
+}
+
+test "an order that's moved aside also goes to the earliest spare plays" {
+  first_slice = Target { shows: ["News"], countries: ["GB"] }
+  orders = [signed_order("broad", 1, 10, anyone), signed_order("narrow", 2, 7, first_slice)]
+  expect Plan(forecast_of([10, 5, 10]), orders).deliveries().map(delivery => delivery.shares) == [
+    [Share { order: 0, plays: 3 }, Share { order: 1, plays: 7 }],
+    [Share { order: 0, plays: 5 }],
+    [Share { order: 0, plays: 2 }],
+  ]
+}
+
 test "an audience is sellable as far as its orders can move elsewhere" {
   plan = Plan(forecast_of([100, 100, 100]), [signed_order("broad", 1, 230, anyone)])
   expect plan.sellable(each(anyone, news, britain, second_week)) == 70
