@@ -240,6 +240,9 @@ pub UnknownName is Shown {
 
 // The names in these targets that no slice has. They're allowed, but are likely to be misspelled.
 pub fn Forecast.unknown_names(self, targets: [Target]) -> List<UnknownName> {
+  claim terminates
+  claim never panics
+
   shows = Set.of(@supplies.map(supply => supply.slice.show))
   countries = Set.of(@supplies.map(supply => supply.slice.country))
   var unknown = Set<UnknownName>()

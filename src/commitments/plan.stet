@@ -159,6 +159,7 @@ pub fn Plan.deliveries(self) -> List<Delivery> {
   claim never panics
   claim result.size == @supplies.size
   claim every at, delivery in result { @is_within_bounds(delivery, @supplies[at]) }
+  claim every delivery in result { are_by_priority(delivery.shares) }
   claim every order, plays in @planned {
     result.sum(delivery => plays_for(order, delivery.shares)) == plays
   }
@@ -168,7 +169,7 @@ pub fn Plan.deliveries(self) -> List<Delivery> {
 
 fn Plan.delivery(self, slice: Size) -> Delivery {
   proved require slice < @supplies.size
-  claim @is_within_bounds(result, @supplies[slice])
+  claim @is_within_bounds(result, @supplies[slice]) and are_by_priority(result.shares)
   claim every order: Size {
     plays_for(order, result.shares) == @allocation.stocks[slice].plays_of(order)
   }
@@ -190,6 +191,13 @@ spec fn Plan.is_within_bounds(self, delivery: Delivery, supply: Supply) -> Bool 
     and every share in delivery.shares {
       share.order < @orders.size and @orders[share.order].target.includes(delivery.slice)
     }
+}
+
+// No share is empty, and no order has two.
+spec fn are_by_priority(shares: [Share]) -> Bool {
+  every later, share in shares {
+    share.plays > 0 and every earlier in 0..later { shares[earlier].order < share.order }
+  }
 }
 
 spec fn plays_for(order: Int, shares: [Share]) -> Int {
