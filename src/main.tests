@@ -51,6 +51,29 @@ test "shortfalls lists only the orders that are short" with scenarios {
   })
 }
 
+test "shortfalls come by priority and then as listed, with no formula in them" with scenarios {
+  with_example(() => {
+    write_file(
+      "in/orders.csv",
+      """
+        order,advertiser,priority,plays,shows,countries,weeks
+        low,A,10,1,,GB,2027-W03
+        z,B,9,6001,,GB,2027-W03
+        @a,+C,9,2,,GB,2027-W03
+        """,
+    )
+
+    expected = """
+      order,advertiser,ordered,planned,missing
+      z,B,6001,6000,1
+      "'@a","'+C","2","0","2"
+      low,A,1,0,1
+
+      """
+    expect run_command("shortfalls in") == CommandResult { stdout: expected }
+  })
+}
+
 test "sellable counts any audience" with scenarios {
   with_example(() => {
     expect run_command("sellable in") == CommandResult { stdout: "15000\n" }
@@ -89,5 +112,26 @@ test "a name that no forecast has gets one warning, and the answer still comes" 
       """
     expect run_command("sellable in --show 'cold cases'")
       == CommandResult { stdout: "0\n", stderr: warnings }
+  })
+}
+
+test "an order gets no plays under a name that differs in case" with scenarios {
+  with_example(() => {
+    write_file(
+      "in/orders.csv",
+      """
+        order,advertiser,priority,plays,shows,countries,weeks
+        a,A,1,5,cold cases;Morning Brief,gb;US,
+        """,
+    )
+
+    expect run_command("plan in") == CommandResult {
+      stdout: "week,show,country,order,plays\n2027-W02,Morning Brief,US,a,5\n",
+      stderr: """
+        commitments: warning: there's no forecast for the show "cold cases"
+        commitments: warning: there's no forecast for the country "gb"
+
+        """,
+    }
   })
 }

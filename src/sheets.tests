@@ -45,3 +45,35 @@ test "a show that no order could name is refused" {
     ..,
   }
 }
+
+test "so is a forecast for such a show or country" {
+  header = "show,episode,country,week,downloads\n"
+  expect read_downloads(header + "A;B,1,GB,2027-W02,5") fails csv.RecordError { column: "show", .. }
+  expect read_downloads(header + "A,1,GB;IE,2027-W02,5") fails csv.RecordError {
+    column: "country",
+    ..,
+  }
+}
+
+// These cells may be empty, so one that went missing could pass for "anyone".
+test "a target isn't widened by a missing column or cell, or by a column that's there twice" {
+  column = each("shows", "countries", "weeks")
+  expect refusal(order_header.replace(column, "note") + "a,Acme,1,2,News,GB,2027-W02")
+    == "{column}: there's no column with this name (no field matches 'note'), on line 1"
+  expect refusal("{order_header.trim()},{column}\na,Acme,1,2,News,GB,2027-W02,")
+    == "two columns have the same name, on line 1"
+  expect refusal(order_header + each("a,Acme,1,2,News", "a,Acme,1,2,News,US,,GB"))
+    == "a row has a different number of cells than the header, on line 2"
+}
+
+test "downloads and breaks have to be whole, and not negative" {
+  count = each("1.5", "-1", "", "1e3", "9223372036854775808")
+  expect read_episodes("show,episode,breaks\nA,1,{count}") fails csv.RecordError {
+    column: "breaks",
+    ..,
+  }
+
+  expect read_downloads(
+    "show,episode,country,week,downloads\nA,1,GB,2027-W02,{count}"
+  ) fails csv.RecordError { column: "downloads", .. }
+}

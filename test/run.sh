@@ -22,3 +22,11 @@ code=0
 "$PROGRAM" plan missing 2> err || code=$?
 [ "$code" = 2 ]
 grep -q 'no such file or folder' err
+
+# A plan that was lost mustn't look like one that was saved. Only some systems have a full device.
+if [ -c /dev/full ]; then
+  code=0
+  "$PROGRAM" plan . > /dev/full 2> err || code=$?
+  [ "$code" = 3 ]
+  grep -q 'output was lost' err
+fi
