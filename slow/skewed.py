@@ -1,0 +1,68 @@
+#!/usr/bin/env python3
+"""Times and audits the plan of a network with a few large shows and countries, and many small ones.
+
+README.md's times come from here. After `stet build`, run `slow/skewed.py [SHOWS [ORDERS]]`.
+"""
+import itertools
+import os
+import random
+import sys
+import tempfile
+import time
+from pathlib import Path
+
+ROOT = Path(__file__).resolve().parent.parent
+sys.path.insert(0, str(ROOT / "test"))
+from audit import Network, Order, audit, run, save
+
+SHOW_COUNT = int(sys.argv[1]) if len(sys.argv) > 1 else 200
+ORDER_COUNT = int(sys.argv[2]) if len(sys.argv) > 2 else 3000
+
+# Each show and country has a weight, which is the size of its audience beside the largest one's.
+SHOWS = {f"Show {n}": 1 / (n + 1) for n in range(SHOW_COUNT)}
+COUNTRIES = {f"C{n}": 1 / (n + 1) ** 1.3 for n in range(20)}
+WEEKS = [f"2027-W{n:02}" for n in range(1, 27)]
+BREAKS = 3
+
+
+def pick(rng, weights, counts, favors_large):
+    chances = list(weights.values()) if favors_large else None
+    return sorted(set(rng.choices(list(weights), chances, k=rng.choice(counts))))
+
+
+def random_network(favors_large, share_sold):
+    rng = random.Random(1)
+    downloads = [
+        (show, "1", country, week,
+         int(200_000 * SHOWS[show] * COUNTRIES[country] * rng.uniform(0.8, 1.2)))
+        for show, country, week in itertools.product(SHOWS, COUNTRIES, WEEKS)
+    ]
+
+    sizes = [rng.uniform(0.2, 1.8) for _ in range(ORDER_COUNT)]
+    scale = share_sold * BREAKS * sum(row[-1] for row in downloads) / sum(sizes)
+    orders = []
+    for number, size in enumerate(sizes):
+        shows = pick(rng, SHOWS, [0, 0, 1, 3, 10], favors_large)
+        countries = pick(rng, COUNTRIES, [0, 1, 1, 3], favors_large)
+        length = rng.randint(2, 8)
+        first = rng.randrange(len(WEEKS) - length + 1)
+        weeks = WEEKS[first : first + length]
+        priority = rng.randint(1, 5)
+        orders.append(Order(f"o{number}", priority, int(size * scale), shows, countries, weeks))
+
+    return Network(SHOWS, COUNTRIES, {"1": BREAKS}, downloads, orders)
+
+
+os.environ["PROGRAM"] = os.path.abspath(os.environ.get("PROGRAM", ROOT / "tmp" / "main"))
+with tempfile.TemporaryDirectory() as folder:
+    os.chdir(folder)
+    for favors_large, share_sold in [(False, 1.05), (True, 0.7), (True, 1.05)]:
+        network = random_network(favors_large, share_sold)
+        save(network)
+        start = time.monotonic()
+        plan = run("plan")
+        seconds = time.monotonic() - start
+        missing, _ = audit(network, plan)
+        print(f"{len(network.downloads):,} slices, {ORDER_COUNT:,} orders for {share_sold:.0%}",
+              f"of the forecast, naming {'mostly large' if favors_large else 'any'} audiences:",
+              f"{seconds:.1f} s, with {len(missing)} orders short", flush=True)
