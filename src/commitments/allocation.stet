@@ -274,12 +274,11 @@ fn Allocation.make_room(edit self, chain: [Size], needed: Count) {
 
   var plays = needed
   for link in 1..chain.size {
-    invariant plays > 0
-
     plays = min(plays, @plays_in_way(chain[link - 1], chain[link]))
   }
 
   for link in 1..chain.size {
+    // Each move frees a play for the next order, which hasn't moved yet and so is still in the way.
     invariant @has_spare(chain[link - 1])
     invariant every later in link - 1..chain.size { @leaves_alone(chain[later], old self) }
 
@@ -294,8 +293,6 @@ fn Allocation.plays_in_way(self, holder: Size, blocked: Size) -> Count {
   claim if @is_in_way(holder, blocked) { result > 0 }
 
   proof reach_holds_at_most_total(@stocks, @reaches[blocked], holder)
-  prove @total(holder) <= Int.max_value()
-  prove every slice in @reaches[blocked] { slice < @stocks.size }
   prove @reaches[blocked].sum(slice => @stocks[slice].plays_of(holder)) <= Int.max_value()
   prove every n in 0..=@reaches[blocked].size {
     0 <= @reaches[blocked][..n].sum(slice => @stocks[slice].plays_of(holder)) <= Int.max_value()
@@ -320,6 +317,8 @@ fn Allocation.move_aside(edit self, holder: Size, blocked: Size, limit: Count) {
   var left = limit, source: Size = 0, opening: Size = 0
   while left > 0 and source < contested.size and opening < openings.size {
     invariant every other: Size { other == holder or @leaves_alone(other, old self) }
+
+    // Nothing changes before the first move, and every move leaves a spare play for `blocked`.
     invariant @has_spare(blocked)
       or (identical(@stocks, old @stocks)
         and left == limit

@@ -178,8 +178,6 @@ fn breaks_by_episode(episodes: [Episode]) -> Breaks {
       breaks.has(other) == is_listed(other.0, other.1, episodes[..at])
     }
 
-    invariant not repeats_an_episode(episodes[..at])
-
     key = (episode.show, episode.name)
     if breaks.has(key) { fail ForecastError.repeated_episode(episode) }
     breaks[key] = episode.breaks

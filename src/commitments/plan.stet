@@ -112,6 +112,8 @@ fn allocate(supplies: [Supply], take orders: List<Order>) -> Plan {
   var planned = List<Count>(), reaches = Map<Target, Reach>()
   for at, order in orders {
     invariant planned.size == at and allocation.reaches.size == at
+
+    // This lets what's proved of the allocation's numbers speak of slices and targets.
     invariant stands_for(allocation, supplies, targets_of(orders))
     invariant every target, reach in reaches { is_reach_of(reach, target, supplies) }
     invariant every done, plays in planned {

@@ -59,8 +59,4 @@ pub proof fn no_order_exceeds_forecast(
 ) {
   require is_possible(rival, supplies, targets), order < rival.size
   claim rival[order].sum() <= supplies.sum(supply => supply.plays)
-
-  prove every slice, plays in rival[order] { plays <= supplies[slice].plays } by {
-    prove plays <= rival.sum(row => row.get(slice) else 0)
-  }
 }

@@ -107,13 +107,8 @@ pub fn Search.trace_back(self) -> List<Size> {
     invariant at < @visits.size
       and chain.first() == @current()
       and chain.last() == @visits[at].order
-    invariant every link in 1..chain.size { @has_link(chain[link - 1], chain[link]) }
     invariant every order in chain {
       order < @is_met.size and every before in 0..at { @visits[before].order != order }
-    }
-
-    invariant every later, order in chain {
-      every before in 0..later { chain[before] != order }
     }
 
     decreases at

@@ -86,10 +86,5 @@ proof fn reach_holds_at_most_total(stocks: [Stock], reach: [Size], holder: Size)
 
   if reach.last() is some(last) {
     reach_holds_at_most_total(stocks[..last], reach[..reach.size - 1], holder)
-    sum_same(
-      reach[..reach.size - 1],
-      slice => stocks[slice].plays_of(holder),
-      slice => stocks[..last][slice].plays_of(holder),
-    )
   }
 }

@@ -17,12 +17,10 @@ proof fn next_order_gets_no_less(one: Plan, other: Plan, next: Size) {
   prove every slice, supply in one.supplies {
     rival.sum(row => row.get(slice) else 0) <= supply.plays
   } by {
-    prove padding.sum(row => row.get(slice) else 0) == 0
     prove grid[..next + 1].sum(row => row.get(slice) else 0)
       <= grid.sum(row => row.get(slice) else 0)
   }
 
   prove is_possible(rival, one.supplies, targets_of(one.orders))
   prove every at in 0..=next { rival[at].sum() == other.planned[at] }
-  prove is_fairly_served(next, one.supplies, one.orders, one.planned)
 }
