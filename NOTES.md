@@ -15,7 +15,8 @@
 6. What is called sellable can be sold without taking a play from any signed order, and no more than that can.
 
 ## Other rules
-- An order takes spare plays from the earliest week first, and within a week by the names of shows and then countries. The order of the forecast's rows makes no difference.
+- An order takes spare plays from the earliest week first, and within a week by the names of shows and then countries. So does one that is moved aside. The order of the forecast's rows makes no difference.
+- A plan lists its slices in that same order. A slice's orders, and the shortfalls, come by priority and then as they were listed.
 - A plan ignores today's date. To plan again partway through, remove the past weeks and lower each order by what it has had.
 - Names are compared exactly, case included, once the spaces around a cell or a listed name are dropped.
 - A target may name a show or a country that has no forecast. It gets no plays there, and the command warns of the name.

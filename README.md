@@ -53,21 +53,47 @@ The library is src/commitments/, and does no input or output. example/demo.stet 
 
 ## What's proved
 
-For all inputs, whenever the library gives an answer:
-- A slice's forecast is its downloads times their episodes' breaks, and no slice is left out or counted twice.
+These hold of the library for all inputs.
+
+**It always answers.** Each call in the table above ends and doesn't crash, given enough memory. The proof doesn't say how soon.
+- A forecast is refused exactly if it repeats an episode, repeats an episode's row for a slice, names an episode that isn't listed, or comes to more than 2^63 - 1 plays.
+- Orders are refused exactly if two have the same id.
+
+**The forecast.**
+- A slice's forecast is its downloads times their episodes' breaks, and no slice is left out, made up or counted twice.
+- Slices come by week, then show, then country. Shuffling the episodes or the rows gives the same forecast.
+
+**The plan.**
 - No slice is assigned more plays than its forecast.
 - Nobody receives plays outside their target, or more than they ordered. Counts are whole and never negative, by their type.
-- If an order is short, every other way of delivering that gives it more gives fewer plays to an order of equal or higher priority.
+- Orders are served by priority, and those of equal priority as they're listed.
+- If an order is short, every other way of delivering that gives it more gives fewer plays to an order that was served before it.
+- An order's total depends only on the forecast, the order itself and those served before it. So a later one never costs it a play.
+- When an order is served, it takes the spare plays of its target in the order of the slices. Where it goes if it's moved aside afterward is only tested.
+- A slice's shares come in the order of serving, and none is empty.
 - The shortfalls are exactly the orders whose deliveries add up to less than they ordered, each with the difference.
-- What's called sellable can be delivered while every signed order keeps its planned total. No more can, unless the answer is 2^63 - 1.
+- What's called sellable can be delivered while every signed order keeps its planned total, and no more can.
 
 ## What's only tested
 
-- That planning finishes and doesn't crash. Indexes and sums that aren't proved safe are checked at run time.
-- The refusal of repeated, unknown or oversized forecast rows, and that other forecasts are accepted.
-- That ties go to the order that's listed first.
-- The whole command: reading and writing CSV, weeks as text, warnings and exit codes.
+- That an order which is moved aside goes to the earliest spare plays too, so that nobody has plays past a slice of their target that has some spare.
+- Which reason a refusal gives, and which names `unknown_names` lists.
+- The whole command: reading and writing CSV, weeks as text, warnings and exit codes. The proofs stop at the records that the library is given and returns. In the command, indexes and sums that aren't proved safe are checked at run time.
 
-The tests also compare the library with two independent models on small inputs, and audit the built command's plan for 26,000 slices and 1,000 orders.
+The tests also compare the library with two independent models on small inputs. test/large.py audits the built command's plan, shortfalls and sellable counts for 26,000 slices and 1,000 orders.
 
-Time grows at least with the slices times the orders. Measured by hand on a sold-out network with 5,000 orders, 104,000 slices took about 4 seconds and 100 MB, and 520,000 slices about a minute and 500 MB.
+## How long it takes
+
+Time grows at least with the slices times the orders, and beyond that it depends on how the orders overlap. It's slowest when many of them compete for the same nearly sold-out audiences, since each then needs many searches for room. Every command plans afresh, so `shortfalls` and `sellable` have the same work to do.
+
+These networks have 20 countries and 26 weeks, with a few large shows and countries and many small ones. Each order runs for 2 to 8 weeks.
+
+| Slices | Orders | Forecast sold | Orders name | Time | Memory |
+|-:|-:|-:|-|-:|-:|
+| 104,000 | 3,000 | 70% | mostly the large shows and countries | 2 s | 90 MB |
+| 104,000 | 3,000 | 105% | large and small ones alike | 3 to 9 s | 90 MB |
+| 104,000 | 3,000 | 105% | mostly the large ones | 30 to 50 s | 90 MB |
+| 104,000 | 5,000 | 105% | mostly the large ones | 2 min | 100 MB |
+| 520,000 | 3,000 | 105% | mostly the large ones | 75 s | 420 MB |
+
+They're measurements and not limits, so another network of the same size may take longer. slow/skewed.py makes such networks, times them and audits their plans. The gate doesn't run it.
