@@ -91,6 +91,24 @@ test "sellable refuses a second --weeks" with scenarios {
   })
 }
 
+// If one option overrode another, the answer would depend on which came last.
+test "any two options give the same answer in either order" with scenarios {
+  options = [
+    "--show 'Cold Cases'",
+    "--show 'Morning Brief'",
+    "--country GB",
+    "--country US",
+    "--weeks 2027-W02",
+    "--weeks 2027-W04..2027-W05",
+  ]
+
+  at = each(1..options.size)
+  (one, other) = (options[at], options[each(0..at)])
+  with_example(() => {
+    expect run_command("sellable in {one} {other}") == run_command("sellable in {other} {one}")
+  })
+}
+
 test "bad input is explained, and nothing is printed" with scenarios {
   with_example(() => {
     expect run_command("plan x") == refused("x/episodes.csv: no such file or folder")
