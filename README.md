@@ -34,7 +34,7 @@ Weeks are ISO weeks, such as `2027-W02`. An order's `weeks` may be a range, such
     $ tmp/main sellable example --show 'Cold Cases' --country US --weeks 2027-W02
     10000
 
-That last slice is full in the plan, but `sleep` can move elsewhere, so 10,000 of it can still be sold. Audiences compete for the same spare plays, so don't add up their answers. `--show` and `--country` can be repeated, and with no option the answer is for everyone.
+That last slice is full in the plan, but `sleep` can move elsewhere, so 10,000 of it can still be sold. Audiences compete for the same spare plays, so don't add up their answers. `--show` and `--country` can be repeated, but a second `--weeks` is refused. With no option, the answer is for everyone.
 
 The exit code is 0 even if orders are short, 2 for bad input, and 3 if the output couldn't be written.
 

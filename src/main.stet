@@ -67,7 +67,8 @@ fn answer(command: Command) -> Text {
 }
 
 fn main() -> u8 {
-  command = cli.read<Command>("commitments") catch e { return cli.report(e) }
+  // Otherwise a second --weeks would silently replace the first.
+  command = cli.read<Command>("commitments", reject_repeats: true) catch e { return cli.report(e) }
   output = answer(command) catch e {
     return io.report(2, "commitments: {system.unquoted_line(e.message)}")
   }

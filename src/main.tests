@@ -87,7 +87,7 @@ test "sellable counts any audience" with scenarios {
 test "sellable refuses a second --weeks" with scenarios {
   with_example(() => {
     expect run_command("sellable in --show 'Cold Cases' --weeks 2027-W02 --weeks 2027-W03")
-      == refused("--weeks can only be given once, so write a range (see --help)")
+      == refused("--weeks was given twice (see --help)")
   })
 }
 
