@@ -160,3 +160,29 @@ test "an order gets no plays under a name that differs in case" with scenarios {
     }
   })
 }
+
+test "a pasted no-break space doesn't sell the same listeners twice" with scenarios {
+  with_example(() => {
+    write_file("in/forecast.csv", downloads + "Cold Cases,40,US\u{a0},2027-W02,10000\n")
+    expect run_command("sellable in")
+      == refused(`episode "40" of "Cold Cases" is forecast twice for US in 2027-W02`)
+  })
+}
+
+test "an order gets a country whose cell ends in a line break in both files" with scenarios {
+  with_example(() => {
+    expected = run_command("shortfalls in")
+    write_file("in/forecast.csv", downloads.replace(",GB,", ",\"GB\n\","))
+    write_file("in/orders.csv", orders.replace(",GB,", ",\"GB\n\","))
+    expect run_command("shortfalls in") == expected
+  })
+}
+
+test "an option's name is read as a file's is" with scenarios {
+  with_example(() => {
+    expect run_command("sellable in --country ' US'") == CommandResult { stdout: "15000\n" }
+    expect run_command("sellable in --country 'US;GB'")
+      == refused("--country: can't contain a semicolon (see --help)")
+    expect run_command("sellable in --show ''") == refused("--show can't be blank (see --help)")
+  })
+}
