@@ -77,3 +77,32 @@ test "downloads and breaks have to be whole, and not negative" {
     "show,episode,country,week,downloads\nA,1,GB,2027-W02,{count}"
   ) fails csv.RecordError { column: "downloads", .. }
 }
+
+// The text of a file with one row, whose cell in `column` has these spaces around each name.
+fn padded(header: Str, row: [Str], column: Str, before: Str, after: Str) -> Text {
+  columns = header.trim().split(',').list()
+  cells = List.filled_by(row.size, at => {
+    row[at].split(';')
+      .map(name => if columns[at] == column { before + name + after } else { copy name })
+  })
+
+  header + cells.map(cell => "\"{cell.join(";")}\"").join(",")
+}
+
+test "no kind of space around a name changes what's read, in any column" {
+  space = each(" ", "\t", "\n", "\r\n", "\u{85}", "\u{a0}", "\u{2009}", "\u{202f}", " \u{3000}\n")
+  (before, after) = each((space, ""), ("", space))
+  column = each("show", "episode", "country", "order", "advertiser", "shows", "countries")
+
+  episode = padded("show,episode,breaks\n", ["Big News", "No 1", "2"], column, before, after)
+  expect read_episodes(episode) == [Episode { show: "Big News", name: "No 1", breaks: 2 }]
+
+  header = "show,episode,country,week,downloads\n"
+  row = padded(header, ["Big News", "No 1", "GB", "2027-W01", "9"], column, before, after)
+  expect read_downloads(row)
+    == [Downloads { slice: slice_of("Big News", "GB"), episode: "No 1", count: 9 }]
+
+  order = padded(order_header, ["a", "A", "1", "9", "Big News", "GB;US", ""], column, before, after)
+  target = Target { shows: ["Big News"], countries: ["GB", "US"] }
+  expect read_orders(order) == [Order { id: "a", advertiser: "A", priority: 1, plays: 9, target }]
+}
