@@ -18,10 +18,10 @@
 - An order takes spare plays from the earliest week first, and within a week by the names of shows and then countries. So does one that is moved aside. The order of the forecast's rows makes no difference.
 - A plan lists its slices in that same order. A slice's orders, and the shortfalls, come by priority and then as they were listed.
 - A plan ignores today's date. To plan again partway through, remove the past weeks and lower each order by what it has had.
-- Names are compared exactly, case included, once the spaces around a cell or a listed name are dropped.
+- Names are compared exactly, case included, once the spaces around them are dropped. That covers line breaks and every Unicode space, in a cell, a list or an option.
 - A target may name a show or a country that has no forecast. It gets no plays there, and the command warns of the name.
 - Input is refused if it repeats an episode, an order's id, or an episode's forecast for a slice, or forecasts an episode whose breaks aren't listed.
-- The command refuses a show or a country with a semicolon in its name, since no order could list it.
+- The command refuses a show or a country whose name is blank or has a semicolon, in a file or an option, since no order could list it.
 - A file has to have all of its columns, in any order. Other columns are ignored.
 - The whole forecast may come to at most 2^63 - 1 plays.
 - In the output, a name that a spreadsheet would run as a formula gets a ' before it.

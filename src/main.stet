@@ -6,6 +6,7 @@ import ./commitments/audience { Target }
 import ./commitments/forecast { Forecast }
 import ./commitments/plan { Plan }
 import ./commitments/weeks { Weeks }
+import ./names { Listable }
 import ./reports
 import ./sheets
 
@@ -17,15 +18,23 @@ type Command =
   | sellable(folder: cli.File, Audience)  // count the plays that can still be sold to an audience
 
 data Audience {
-  shows: List<Text>,      // only this show, or any of several
-  countries: List<Text>,  // only this country, or any of several
-  weeks: Weeks?,          // only these weeks, as in 2027-W03 or 2027-W03..2027-W06
+  shows: List<Listable>,      // only this show, or any of several
+  countries: List<Listable>,  // only this country, or any of several
+  weeks: Weeks?,              // only these weeks, as in 2027-W03 or 2027-W03..2027-W06
 }
 
 Command is cli.Cli
 
 Audience is cli.Cli {
   shows as "--show NAME", countries as "--country NAME", weeks as "--weeks WEEKS"
+}
+
+fn Audience.target(self) -> Target {
+  Target {
+    shows: @shows.map(name => name.text()),
+    countries: @countries.map(name => name.text()),
+    weeks: @weeks,
+  }
 }
 
 data BadInput { message: Text }
@@ -59,8 +68,8 @@ fn answer(command: Command) -> Text {
   match command {
     :plan(folder) => reports.deliveries(read_plan(folder))
     :shortfalls(folder) => reports.shortfalls(read_plan(folder))
-    :sellable(folder, Audience { shows, countries, weeks }) => {
-      target = Target { shows, countries, weeks }
+    :sellable(folder, audience) => {
+      target = audience.target()
       "{read_plan(folder, target).sellable(target)}\n"
     }
   }

@@ -183,6 +183,6 @@ test "an option's name is read as a file's is" with scenarios {
     expect run_command("sellable in --country ' US'") == CommandResult { stdout: "15000\n" }
     expect run_command("sellable in --country 'US;GB'")
       == refused("--country: can't contain a semicolon (see --help)")
-    expect run_command("sellable in --show ''") == refused("--show can't be blank (see --help)")
+    expect run_command("sellable in --show ''") == refused("--show: can't be blank (see --help)")
   })
 }
