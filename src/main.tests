@@ -186,3 +186,25 @@ test "an option's name is read as a file's is" with scenarios {
     expect run_command("sellable in --show ''") == refused("--show: can't be blank (see --help)")
   })
 }
+
+// After ESC [8m, a terminal shows nothing that follows.
+test "an order can't hide the shortfalls from a terminal" with scenarios {
+  with_example(() => {
+    write_file("in/orders.csv", orders + "x,X,1,5,,UK\u{1b}[8m,\n")
+    expect run_command("shortfalls in")
+      == refused("in/orders.csv: countries: can't contain a control character, on line 6")
+
+    write_file("in/orders.csv", orders + "x,X\u{1b}[8m,1,5,,,2027-W09\n")
+    expect run_command("shortfalls in")
+      == refused("in/orders.csv: advertiser: can't contain a control character, on line 6")
+  })
+}
+
+test "a name can't add a line of its own to the warnings" with scenarios {
+  with_example(() => {
+    write_file("in/orders.csv", orders + "x,X,1,5,,\"UK\ncommitments: all is well\",\n")
+    expect run_command("plan in").stderr.lines() == [
+      `commitments: warning: there's no forecast for the country "UK\x0acommitments: all is well"`,
+    ]
+  })
+}
