@@ -208,3 +208,18 @@ test "a name can't add a line of its own to the warnings" with scenarios {
     ]
   })
 }
+
+test "no control character in any name reaches the terminal" with scenarios {
+  control = each("\u{0}", "\u{8}", "\u{c}", "\r", "\u{1b}[8m", "\u{7f}", "\u{9b}8m")
+  name = each("Cold Cases", "40", "GB", "US;GB", "rail", "Northern Rail Pass")
+  (cell, spoiled) = ("{name},", "\"{name}{control}x\",")
+  with_example(() => {
+    write_file("in/episodes.csv", episodes.replace(cell, spoiled))
+    write_file("in/forecast.csv", downloads.replace(cell, spoiled))
+    write_file("in/orders.csv", orders.replace(cell, spoiled))
+    for command in ["plan in", "shortfalls in", "sellable in"] {
+      ran = run_command(command)
+      expect not (ran.stdout + ran.stderr).replace("\n", "").has_controls()
+    }
+  })
+}
