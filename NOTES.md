@@ -22,6 +22,7 @@
 - A target may name a show or a country that has no forecast. It gets no plays there, and the command warns of the name.
 - Input is refused if it repeats an episode, an order's id, or an episode's forecast for a slice, or forecasts an episode whose breaks aren't listed.
 - The command refuses a show or a country whose name is blank or has a semicolon, in a file or an option, since no order could list it.
+- It also refuses a name, an id or an advertiser with a control character in it, other than a tab or a line break. A warning or a refusal is always one line.
 - A file has to have all of its columns, in any order. Other columns are ignored.
 - The whole forecast may come to at most 2^63 - 1 plays.
 - In the output, a name that a spreadsheet would run as a formula gets a ' before it.

@@ -58,7 +58,7 @@ fn read_plan(folder: cli.File, asked: Target = Target {}) -> Plan {
   orders = read_sheet(folder, "orders.csv", sheets.read_orders)
   forecast = Forecast(episodes, downloads) catch e { fail BadInput { message: "{e}" } }
   for name in forecast.unknown_names(orders.map(order => order.target) + [asked]) {
-    io.print_error("commitments: warning: {name}")
+    Log.line("commitments: warning: {system.unquoted_line(name.text())}")
   }
 
   Plan(forecast, orders) catch e { fail BadInput { message: "{e}" } }

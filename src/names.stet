@@ -9,7 +9,18 @@ pub Label is Shown {
 }
 
 pub Label is FromText {
-  fn read(text: Str) -> Label? { Label { trimmed: unicode.trim(text) } }
+  misfit = "can't contain a control character"
+
+  fn read(text: Str) -> Label? {
+    trimmed = unicode.trim(text)
+    if is_plain(trimmed) { Label { trimmed } } else { none }
+  }
+}
+
+// A spreadsheet's cell may have tabs and line breaks. Any other control character could make a
+// terminal hide or overwrite part of a report.
+fn is_plain(text: Str) -> Bool {
+  text.lines().all(line => not line.replace("\t", "").has_controls())
 }
 
 pub type Name = Label where not it.trimmed.is_blank(), "can't be blank"
@@ -18,10 +29,25 @@ pub type Name = Label where not it.trimmed.is_blank(), "can't be blank"
 // semicolon of its own.
 pub type Listable = Name where not it.trimmed.has(';'), "can't contain a semicolon"
 
-// A cell that's only a stray semicolon would otherwise have no names, and so target everyone.
-pub type NameList = Label where not it.names().is_empty(), "must have a name or be empty"
+// Names between semicolons. A cell that's only a stray semicolon is refused, since with no names it
+// would target everyone.
+pub type NameList = Names where not it.names.is_empty(), "must have a name or be empty"
+pub type Names { pub readonly names: List<Text> }
 
-// The names between its semicolons.
-pub fn Label.names(self) -> List<Text> {
-  @trimmed.split(';').filter(name => not name.is_blank()).map(name => copy unicode.trim(name))
+pub Names is Shown {
+  fn text(self) -> Text { @names.join(";") }
+}
+
+pub Names is FromText {
+  misfit = Label.misfit
+
+  fn read(text: Str) -> Names? {
+    var names = List<Text>()
+    for item in text.split(';') {
+      label = try Label.read(item)
+      if not label.trimmed.is_blank() { names.push(label.trimmed) }
+    }
+
+    Names { names }
+  }
 }

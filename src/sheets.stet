@@ -43,8 +43,8 @@ pub fn read_orders(text: Str) -> List<Order> {
     priority: row.priority,
     plays: row.plays,
     target: Target {
-      shows: row.shows?.names() else [],
-      countries: row.countries?.names() else [],
+      shows: row.shows?.names else [],
+      countries: row.countries?.names else [],
       weeks: row.weeks,
     },
   })
