@@ -62,6 +62,7 @@ These hold of the library for all inputs.
 **The forecast.**
 - A slice's forecast is its downloads times their episodes' breaks, and no slice is left out, made up or counted twice.
 - Slices come by week, then show, then country. Shuffling the episodes or the rows gives the same forecast.
+- `unknown_names` lists exactly the shows and countries that a target names and no slice has, each once.
 
 **The plan.**
 - No slice is assigned more plays than its forecast.
@@ -77,7 +78,7 @@ These hold of the library for all inputs.
 ## What's only tested
 
 - That an order which is moved aside goes to the earliest spare plays too, so that nobody has plays past a slice of their target that has some spare.
-- Which reason a refusal gives, and which names `unknown_names` lists.
+- Which reason a refusal gives.
 - The whole command: reading and writing CSV, weeks as text, warnings and exit codes. The proofs stop at the records that the library is given and returns. In the command, indexes and sums that aren't proved safe are checked at run time.
 
 The tests also compare the library with two independent models on small inputs. test/large.py audits the built command's plan, shortfalls and sellable counts for 26,000 slices and 1,000 orders.

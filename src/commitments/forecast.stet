@@ -240,19 +240,58 @@ pub UnknownName is Shown {
 pub fn Forecast.unknown_names(self, targets: [Target]) -> List<UnknownName> {
   claim terminates
   claim never panics
+  claim every name: UnknownName {
+    result.has(name) == (name.is_in_any(targets) and not name.is_forecast(@supplies))
+  }
+
+  claim every later, name in result { not result[..later].has(name) }
 
   shows = Set.of(@supplies.map(supply => supply.slice.show))
   countries = Set.of(@supplies.map(supply => supply.slice.country))
   var unknown = Set<UnknownName>()
-  for target in targets {
-    for name in target.shows {
+  for at, target in targets {
+    invariant every other: UnknownName {
+      unknown.has(other) == (other.is_in_any(targets[..at]) and not other.is_forecast(@supplies))
+    }
+
+    spec before_shows = unknown
+    for done, name in target.shows {
+      invariant every other: UnknownName {
+        unknown.has(other)
+          == (before_shows.has(other)
+            or (other is :show(show) and target.shows[..done].has(show) and not shows.has(show)))
+      }
+
       if not shows.has(name) { _ = unknown.add(:show(name)) }
     }
 
-    for name in target.countries {
+    spec before_countries = unknown
+    for done, name in target.countries {
+      invariant every other: UnknownName {
+        unknown.has(other)
+          == (before_countries.has(other)
+            or (other is :country(country)
+              and target.countries[..done].has(country)
+              and not countries.has(country)))
+      }
+
       if not countries.has(name) { _ = unknown.add(:country(name)) }
     }
   }
 
   unknown.keys()
+}
+
+spec fn UnknownName.is_in_any(self, targets: [Target]) -> Bool {
+  match self {
+    :show(name) => any target in targets { target.shows.has(name) }
+    :country(name) => any target in targets { target.countries.has(name) }
+  }
+}
+
+spec fn UnknownName.is_forecast(self, supplies: [Supply]) -> Bool {
+  match self {
+    :show(name) => any supply in supplies { supply.slice.show == name }
+    :country(name) => any supply in supplies { supply.slice.country == name }
+  }
 }
