@@ -58,6 +58,7 @@ These hold of the library for all inputs.
 **It always answers.** Each call in the table above ends and doesn't crash, given enough memory. The proof doesn't say how soon.
 - A forecast is refused exactly if it repeats an episode, repeats an episode's row for a slice, names an episode that isn't listed, or comes to more than 2^63 - 1 plays.
 - Orders are refused exactly if two have the same id.
+- A refusal's reason is true of the input, and of the episode, row or id that it names.
 
 **The forecast.**
 - A slice's forecast is its downloads times their episodes' breaks, and no slice is left out, made up or counted twice.
@@ -78,7 +79,7 @@ These hold of the library for all inputs.
 ## What's only tested
 
 - That an order which is moved aside goes to the earliest spare plays too, so that nobody has plays past a slice of their target that has some spare.
-- Which reason a refusal gives.
+- The wording of a refusal or a warning.
 - The whole command: reading and writing CSV, weeks as text, warnings and exit codes. The proofs stop at the records that the library is given and returns. In the command, indexes and sums that aren't proved safe are checked at run time.
 
 The tests also compare the library with two independent models on small inputs. test/large.py audits the built command's plan, shortfalls and sellable counts for 26,000 slices and 1,000 orders.

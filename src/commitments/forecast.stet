@@ -48,6 +48,7 @@ pub fn Forecast.new(episodes: [Episode], downloads: [Downloads]) -> Forecast {
   claim terminates
   claim never panics
   claim succeeds == is_valid(episodes, downloads)
+  claim if fails reason { reason.is_true_of(episodes, downloads) }
   claim if succeeds {
     every supply in result.supplies {
       supply.plays == forecast_plays(supply.slice, episodes, downloads)
@@ -68,7 +69,12 @@ pub fn Forecast.new(episodes: [Episode], downloads: [Downloads]) -> Forecast {
 
   // A row that was pasted twice would sell the same listeners twice.
   var seen = Set<(Slice, Text)>()
-  for row in downloads {
+  for at, row in downloads {
+    invariant every key: (Slice, Text) {
+      seen.has(key)
+        == any earlier in downloads[..at] { earlier.slice == key.0 and earlier.episode == key.1 }
+    }
+
     if not seen.add((row.slice, row.episode)) { fail ForecastError.repeated_downloads(row) }
   }
 
@@ -113,6 +119,21 @@ spec fn is_valid(episodes: [Episode], downloads: [Downloads]) -> Bool {
     and can_be_counted(episodes, downloads)
 }
 
+// The input has the fault that's reported, in the episode or the row that's named.
+spec fn ForecastError.is_true_of(self, episodes: [Episode], downloads: [Downloads]) -> Bool {
+  match self {
+    :repeated_episode(named) => any later, episode in episodes {
+      episode == named and is_listed(named.show, named.name, episodes[..later])
+    }
+    :unknown_episode(row) =>
+      downloads.has(row) and not is_listed(row.slice.show, row.episode, episodes)
+    :repeated_downloads(named) => any later, row in downloads {
+      row == named and is_among(named, downloads[..later])
+    }
+    :too_many_plays => all_plays(episodes, downloads) > Int.max_value()
+  }
+}
+
 spec fn repeats_an_episode(episodes: [Episode]) -> Bool {
   any later, episode in episodes { is_listed(episode.show, episode.name, episodes[..later]) }
 }
@@ -122,11 +143,12 @@ spec fn is_listed(show: Text, name: Text, episodes: [Episode]) -> Bool {
 }
 
 spec fn repeats_a_row(downloads: [Downloads]) -> Bool {
-  any later, row in downloads {
-    any earlier in downloads[..later] {
-      earlier.slice == row.slice and earlier.episode == row.episode
-    }
-  }
+  any later, row in downloads { is_among(row, downloads[..later]) }
+}
+
+// One of the others is for the same slice and episode, whatever its count.
+spec fn is_among(row: Downloads, others: [Downloads]) -> Bool {
+  any other in others { other.slice == row.slice and other.episode == row.episode }
 }
 
 // Every row's breaks are listed, and all of the plays together fit in an Int.

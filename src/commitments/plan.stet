@@ -67,6 +67,12 @@ pub fn Plan.new(forecast: Forecast, signed: [Order]) -> Plan {
     any earlier in 0..later { signed[earlier].id == order.id }
   }
 
+  claim if fails repeated {
+    any later, order in signed {
+      order.id == repeated.id and any earlier in 0..later { signed[earlier].id == order.id }
+    }
+  }
+
   claim if succeeds {
     result.supplies == forecast.supplies and is_permutation(result.orders, signed)
   }
@@ -78,7 +84,11 @@ pub fn Plan.new(forecast: Forecast, signed: [Order]) -> Plan {
   }
 
   var ids = Set<Text>()
-  for order in signed {
+  for at, order in signed {
+    invariant every id: Text {
+      ids.has(id) == any earlier in 0..at { signed[earlier].id == id }
+    }
+
     if not ids.add(order.id) { fail RepeatedOrder { id: order.id } }
   }
 
