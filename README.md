@@ -79,6 +79,7 @@ These hold of the library for all inputs.
 ## What's only tested
 
 - That an order which is moved aside goes to the earliest spare plays too, so that nobody has plays past a slice of their target that has some spare.
+- That what's sellable can be signed at any priority, and costs nobody a play in the new plan.
 - The wording of a refusal or a warning.
 - The whole command: reading and writing CSV, weeks as text, warnings and exit codes. The proofs stop at the records that the library is given and returns. In the command, indexes and sums that aren't proved safe are checked at run time.
 

@@ -213,3 +213,17 @@ test "what's sellable is the most that any plan gives a newcomer at nobody's cos
   harmless = possible_totals(supply, orders[..] + newcomers).filter(totals => totals[..3] == ours)
   expect harmless.map(totals => totals[3..].sum()).max() == plan.sellable(audiences[audience].0)
 }
+
+// The claims on `sellable` don't give the newcomer a priority, but a signed order has one.
+test "what's sellable can be signed at any priority, and nobody gains or loses by it" (
+  supply: [Few; 3],
+  orders: [SmallOrder; 3],
+  audience: Audience,
+  priority: Few,
+) {
+  plan = small_plan(supply, orders)
+  target = audiences[audience].0
+  newcomer = signed_order("3", priority, plan.sellable(target), target)
+  signed = Plan(forecast_of(supply.map(plays => Count(plays))), [newcomer] + plan.orders)
+  expect signed.listed_totals() == plan.listed_totals() + [Int(newcomer.plays)]
+}
