@@ -71,14 +71,14 @@ These hold of the library for all inputs.
 - Orders are served by priority, and those of equal priority as they're listed.
 - If an order is short, every other way of delivering that gives it more gives fewer plays to an order that was served before it.
 - An order's total depends only on the forecast, the order itself and those served before it. So a later one never costs it a play.
-- When an order is served, it takes the spare plays of its target in the order of the slices. Where it goes if it's moved aside afterward is only tested.
+- When an order is served, it takes the spare plays of its target in the order of the slices. So it does each time that it's moved aside, among the slices outside the target that it's making room for.
 - A slice's shares come in the order of serving, and none is empty.
 - The shortfalls are exactly the orders whose deliveries add up to less than they ordered, each with the difference.
 - What's called sellable can be delivered while every signed order keeps its planned total, and no more can.
 
 ## What's only tested
 
-- That an order which is moved aside goes to the earliest spare plays too, so that nobody has plays past a slice of their target that has some spare.
+- That in the finished plan, nobody has plays past a slice of their target that has some spare. The proofs are about each move, and would allow freeing more plays than are then used.
 - That what's sellable can be signed at any priority, and costs nobody a play in the new plan.
 - The wording of a refusal or a warning.
 - The whole command: reading and writing CSV, weeks as text, warnings and exit codes. The proofs stop at the records that the library is given and returns. In the command, indexes and sums that aren't proved safe are checked at run time.

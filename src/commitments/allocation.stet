@@ -86,6 +86,20 @@ spec fn Allocation.took_earliest_first(self, order: Size, before: [Stock]) -> Bo
   }
 }
 
+// If the holder has gained plays in a slice, the earlier slices of its reach have none spare, apart
+// from those that it's clearing for `blocked`.
+spec fn Allocation.moved_to_earliest(self, holder: Size, blocked: Size, before: [Stock]) -> Bool {
+  require holder < @reaches.size and blocked < @reaches.size and before.size == @stocks.size
+
+  every slice, stock in @stocks {
+    every earlier in 0..slice {
+      if stock.plays_of(holder) > before[slice].plays_of(holder) and @reaches[holder].has(earlier) {
+        @stocks[earlier].spare == 0 or @reaches[blocked].has(earlier)
+      }
+    }
+  }
+}
+
 spec fn Allocation.took_all_spare(self, order: Size, before: [Stock]) -> Bool {
   require order < @reaches.size and before.size == @stocks.size
 
@@ -309,14 +323,30 @@ fn Allocation.move_aside(edit self, holder: Size, blocked: Size, limit: Count) {
   claim @rearranges(old self)
   claim @has_spare(blocked)
   claim every other: Size { other == holder or @leaves_alone(other, old self) }
+  claim @moved_to_earliest(holder, blocked, old @stocks)
 
   // These are listed first, so that no play goes back to a slice that has just been cleared.
   openings = @reaches[holder].filter(slice => @stocks[slice].spare > 0)
   contested = copy @reaches[blocked]
 
+  prove every later, slice in openings {
+    every earlier in 0..later { openings[earlier] < slice }
+  }
+
   var left = limit, source: Size = 0, opening: Size = 0
   while left > 0 and source < contested.size and opening < openings.size {
     invariant every other: Size { other == holder or @leaves_alone(other, old self) }
+
+    // The openings are filled in turn, and only contested slices get spare plays back.
+    invariant every slice, stock in @stocks {
+      contested.has(slice) or stock.spare <= (old @stocks)[slice].spare
+    }
+
+    invariant every done in 0..opening {
+      done < openings.size and (contested.has(openings[done]) or @stocks[openings[done]].spare == 0)
+    }
+
+    invariant @moved_to_earliest(holder, blocked, old @stocks)
 
     // Nothing changes before the first move, and every move leaves a spare play for `blocked`.
     invariant @has_spare(blocked)
@@ -330,6 +360,12 @@ fn Allocation.move_aside(edit self, holder: Size, blocked: Size, limit: Count) {
     decreases contested.size - source + openings.size - opening
 
     (from, to) = (contested[source], openings[opening])
+    prove every earlier in 0..to {
+      if @reaches[holder].has(earlier) and not contested.has(earlier) {
+        @stocks[earlier].spare == 0
+      }
+    }
+
     left -= @move_plays(holder, from, to, left)
     if @stocks[to].spare == 0 { opening += 1 } else { source += 1 }
   }
