@@ -5,6 +5,9 @@
 - **May one order fill several breaks of the same download?** The spec has no frequency cap, so it may. A cap would lower both what is planned and what is sellable.
 - **How do orders of equal priority share a shortage?** The spec allows any split. We fill the one that is listed first, so that signing another order of the same priority never takes plays from an earlier one. We don't share pro rata.
 - **Should an order be spread evenly over its weeks or shows?** The spec doesn't ask for pacing, so all of an order's plays may land in one part of its target. To pace one, enter it as an order for each week.
+- **How large a network has to be planned, and how fast?** The spec gives no size. With 104,000 slices and 3,000 orders, each command can take a minute, or 3 GB if the targets are broad and all different (see README.md). Doing much better needs a new way to store and search targets.
+- **Are `US` and `us` the same country?** We compare names exactly, so the two ways to encode an accent differ too. A forecast row that's repeated under another spelling is therefore counted twice, with no warning. We could refuse names that differ only in such ways.
+- **Should a target whose weeks have no forecast get a warning?** It gets none, since orders may be signed beyond the forecast. So `--weeks 2072-W02`, mistyped for 2027, answers 0 as if it were sold out. We could warn, as we do of an unknown show.
 
 ## Rules that must always hold
 1. No slice is assigned more plays than its forecast.
@@ -24,5 +27,6 @@
 - The command refuses a show or a country whose name is blank or has a semicolon, in a file or an option, since no order could list it.
 - It also refuses a name, an id or an advertiser with a control character in it, other than a tab or a line break. A warning or a refusal is always one line.
 - A file has to have all of its columns, in any order. Other columns are ignored.
+- A file that's a link to somewhere outside its folder is refused.
 - The whole forecast may come to at most 2^63 - 1 plays.
 - In the output, a name that a spreadsheet would run as a formula gets a ' before it.

@@ -95,8 +95,10 @@ These networks have 20 countries and 26 weeks, with a few large shows and countr
 |-:|-:|-:|-|-:|-:|
 | 104,000 | 3,000 | 70% | mostly the large shows and countries | 2 s | 90 MB |
 | 104,000 | 3,000 | 105% | large and small ones alike | 3 to 9 s | 90 MB |
-| 104,000 | 3,000 | 105% | mostly the large ones | 30 to 50 s | 90 MB |
+| 104,000 | 3,000 | 105% | mostly the large ones | 30 to 60 s | 90 MB |
 | 104,000 | 5,000 | 105% | mostly the large ones | 2 min | 100 MB |
 | 520,000 | 3,000 | 105% | mostly the large ones | 75 s | 420 MB |
 
 They're measurements and not limits, so another network of the same size may take longer. slow/skewed.py makes such networks, times them and audits their plans. The gate doesn't run it.
+
+Memory can grow with the slices times the orders too, since each different target keeps a list of its slices, at 8 to 16 bytes each. If the third row's orders each name a different 195 of the 200 shows, in any country and for 20 to 26 weeks, planning takes about 50 s and **3.1 GB**.
