@@ -90,7 +90,9 @@ fn padded(header: Str, row: [Str], column: Str, before: Str, after: Str) -> Text
 }
 
 test "no kind of space around a name changes what's read, in any column" {
-  space = each(" ", "\t", "\n", "\r\n", "\u{85}", "\u{a0}", "\u{2009}", "\u{202f}", " \u{3000}\n")
+  wide = [" ", "\t", "\n", "\r\n", "\u{85}", "\u{a0}", "\u{2009}", "\u{202f}", " \u{3000}\n"]
+  zero_width = ["\u{200b}", "\u{2060}", " \u{feff} "]
+  space = each(wide[..] + zero_width[..])
   (before, after) = each((space, ""), ("", space))
   column = each("show", "episode", "country", "order", "advertiser", "shows", "countries")
 
