@@ -2,7 +2,7 @@
 import unicode
 
 // A text without the spaces around it. Nobody can see those, so they mustn't tell two names apart.
-pub type Label { trimmed: Text } where trimmed == unicode.trim(trimmed)
+pub type Label { trimmed: Text } where trimmed == trim_spaces(trimmed)
 
 pub Label is Shown {
   fn text(self) -> Text { @trimmed }
@@ -12,9 +12,14 @@ pub Label is FromText {
   misfit = "can't contain a control character"
 
   fn read(text: Str) -> Label? {
-    trimmed = unicode.trim(text)
+    trimmed = trim_spaces(text)
     if is_plain(trimmed) { Label { trimmed } } else { none }
   }
+}
+
+// Text that's pasted from a web page may have zero-width spaces, which `is_space` leaves out.
+fn trim_spaces(text: Str) -> Str {
+  unicode.trim_where(text, char => char.is_space() or char is '\u{200b}' | '\u{2060}' | '\u{feff}')
 }
 
 // A spreadsheet's cell may have tabs and line breaks. Any other control character could make a
