@@ -210,6 +210,7 @@ fn breaks_by_episode(episodes: [Episode]) -> Breaks {
 
 fn plays_by_slice(episodes: [Episode], downloads: [Downloads]) -> Map<Slice, Count> {
   claim succeeds == (not repeats_an_episode(episodes) and can_be_counted(episodes, downloads))
+  claim if fails reason { reason.is_true_of(episodes, downloads) }
   claim if succeeds { result.values().sum() <= Int.max_value() }
   claim if succeeds {
     every slice, plays in result { plays == forecast_plays(slice, episodes, downloads) }
@@ -235,6 +236,7 @@ fn plays_by_slice(episodes: [Episode], downloads: [Downloads]) -> Map<Slice, Cou
     invariant grand_total == all_plays(episodes, downloads[..at])
       and grand_total == totals.values().sum()
 
+    prove all_plays(episodes, downloads[..at + 1]) <= all_plays(episodes, downloads)
     per_download =
       breaks.get((row.slice.show, row.episode)) else fail ForecastError.unknown_episode(row)
     plays = row.count.checked_mul(per_download) else fail ForecastError.too_many_plays
