@@ -1,11 +1,6 @@
 # Notes
 
 ## Open questions
-- **Is a slice's forecast counted in downloads or in plays?** The spec forecasts downloads, limits plays by the forecast, and also gives each episode's breaks. We take one download to carry one play in each break, so 1,000 downloads of an episode with 3 breaks are a forecast of 3,000 plays.
-- **May one order fill several breaks of the same download?** The spec has no frequency cap, so it may. A cap would lower both what is planned and what is sellable.
-- **How do orders of equal priority share a shortage?** The spec allows any split. We fill the one that is listed first, so that signing another order of the same priority never takes plays from an earlier one. We don't share pro rata.
-- **Should an order be spread evenly over its weeks or shows?** The spec doesn't ask for pacing, so all of an order's plays may land in one part of its target. To pace one, enter it as an order for each week.
-- **How large a network has to be planned, and how fast?** The spec gives no size. With 104,000 slices and 3,000 orders, each command can take a minute, or 3 GB if the targets are broad and all different (see README.md). Doing much better needs a new way to store and search targets.
 - **Are `US` and `us` the same country?** We compare names exactly, so the two ways to encode an accent differ too. A forecast row that's repeated under another spelling is therefore counted twice, with no warning. We could refuse names that differ only in such ways.
 - **Should a target whose weeks have no forecast get a warning?** It gets none, since orders may be signed beyond the forecast. So `--weeks 2072-W02`, mistyped for 2027, answers 0 as if it were sold out. We could warn, as we do of an unknown show.
 
@@ -18,6 +13,10 @@
 6. What is called sellable can be sold without taking a play from any signed order, and no more than that can.
 
 ## Other rules
+- One download carries one play in each break, so 1,000 downloads of an episode with 3 breaks are a forecast of 3,000 plays.
+- Orders of equal priority are filled as they're listed, and not pro rata.
+- For now there's no pacing and no frequency cap.
+- The times and memory in README.md are acceptable for networks of those sizes. Checks of the input mustn't add noticeably to them.
 - An order takes spare plays from the earliest week first, and within a week by the names of shows and then countries. So does one that is moved aside. The order of the forecast's rows makes no difference.
 - A plan lists its slices in that same order. A slice's orders, and the shortfalls, come by priority and then as they were listed.
 - A plan ignores today's date. To plan again partway through, remove the past weeks and lower each order by what it has had.

@@ -2,7 +2,9 @@
 
 A library, with a small command, that shares a podcast host's forecast ad plays among signed orders. It fills orders by priority, and moves broadly targeted ones aside to make room for narrow ones. You get a delivery plan, the expected shortfalls, and how much of any audience can still be sold.
 
-A *slice* is the listeners of one show in one country during one week. Its forecast of plays is each episode's downloads times that episode's breaks, added up. NOTES.md has the open questions and the smaller rules.
+A *slice* is the listeners of one show in one country during one week. Its forecast of plays is each episode's downloads times that episode's breaks, added up. NOTES.md has the smaller rules.
+
+There's no pacing, so all of an order's plays may land in the first week of its range, or in one show or country. To spread them out, enter an order for each week or audience. There's no frequency cap either, so one order may fill every break of a download, and a listener may hear it again in every episode. The plan and the sellable counts are plays, not people. If you cap ads as you serve them, you may deliver fewer than they say.
 
 ## The command
 
