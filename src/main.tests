@@ -223,3 +223,75 @@ test "no control character in any name reaches the terminal" with scenarios {
     }
   })
 }
+
+test "every command refuses a row that's repeated in another case" with scenarios {
+  with_example(() => {
+    write_file("in/forecast.csv", downloads + "Morning Brief,211,us,2027-W02,20000\n")
+    expect run_command(each("plan in", "shortfalls in", "sellable in"))
+      == refused(`in/forecast.csv: the country "US" on line 2 is also spelled "us" on line 9`)
+  })
+}
+
+test "a country that's spelled two ways is refused though no row is repeated" with scenarios {
+  with_example(() => {
+    write_file("in/forecast.csv", downloads + "Cold Cases,40,gb,2027-W03,4000\n")
+    expect run_command("shortfalls in")
+      == refused(`in/forecast.csv: the country "GB" on line 3 is also spelled "gb" on line 9`)
+
+    write_file("in/forecast.csv", downloads + "Cold Cases,40,GB,2027-W03,4000\n")
+    expect run_command("shortfalls in")
+      == CommandResult { stdout: "order,advertiser,ordered,planned,missing\n" }
+  })
+}
+
+// Gives the example more episodes, as (show, episode), each with these breaks and US downloads.
+fn add_episodes(added: [(Str, Str)], breaks: Int, count: Int) {
+  listed = added.map(((show, episode)) => "{show},{episode},{breaks}\n")
+  forecast = added.map(((show, episode)) => "{show},{episode},US,2027-W02,{count}\n")
+  write_file("in/episodes.csv", episodes + listed.join(""))
+  write_file("in/forecast.csv", downloads + forecast.join(""))
+}
+
+test "an accent counts, but how it's encoded doesn't" with scenarios {
+  with_example(() => {
+    add_episodes([("Caf\u{e9}", "1"), ("Cafe\u{301}", "1")], breaks: 2, count: 500)
+    expect run_command("sellable in") == refused(
+      "in/episodes.csv: the show \"Caf\u{e9}\" on line 5 is also spelled \"Cafe\u{301}\" on line 6"
+    )
+
+    add_episodes([("Caf\u{e9}", "1"), ("Cafe", "1")], breaks: 2, count: 500)
+    expect run_command("sellable in") == CommandResult { stdout: "17000\n" }
+  })
+}
+
+test "another gap between its words doesn't make another show" with scenarios {
+  show = each("Cold\u{a0}Cases", "Cold  Cases")
+  with_example(() => {
+    add_episodes([(show, "40")], breaks: 3, count: 10_000)
+    expect run_command("sellable in") == refused(
+      "in/episodes.csv: the show \"Cold Cases\" on line 4 is also spelled \"{show}\" on line 5"
+    )
+  })
+}
+
+test "a zero-width space inside its name doesn't make another country" with scenarios {
+  with_example(() => {
+    write_file("in/forecast.csv", downloads + "Cold Cases,40,U\u{200b}S,2027-W02,10000\n")
+    expect run_command("sellable in") == refused(
+      "in/forecast.csv: the country \"US\" on line 2 is also spelled \"U\u{200b}S\" on line 9"
+    )
+  })
+}
+
+test "episodes may have alike names only if their shows differ" with scenarios {
+  with_example(() => {
+    add_episodes([("Cold Cases", "Pilot"), ("Cold Cases", "pilot")], breaks: 1, count: 500)
+    expect run_command("sellable in") == refused(
+      `in/episodes.csv: the episode "Pilot" of "Cold Cases" on line 5`
+        + ` is also spelled "pilot" on line 6`
+    )
+
+    add_episodes([("Cold Cases", "Pilot"), ("Morning Brief", "pilot")], breaks: 1, count: 500)
+    expect run_command("sellable in") == CommandResult { stdout: "16000\n" }
+  })
+}
