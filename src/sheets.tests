@@ -108,3 +108,116 @@ test "no kind of space around a name changes what's read, in any column" {
   target = Target { shows: ["Big News"], countries: ["GB", "US"] }
   expect read_orders(order) == [Order { id: "a", advertiser: "A", priority: 1, plays: 9, target }]
 }
+
+// The spellings in each list are alike, and no others are.
+const families: List<List<Text>> = [
+  ["US", "us", "U\u{200b}S", "u\u{2060}S", "U\u{feff}\u{200b}s"],
+  ["U S", "u  s", "U\u{a0}S", "U\tS", "U\nS", "U \u{200b} S", "U\u{2060}\u{3000}S"],
+  ["USA"],
+  ["U\u{200d}S"],
+  ["Caf\u{e9}", "CAF\u{c9}", "Cafe\u{301}", "CAFE\u{200b}\u{301}"],
+  ["Cafe"],
+  ["Vi\u{1ec7}t", "Vie\u{302}\u{323}t", "VI\u{1eb8}\u{302}T"],
+  ["Straße", "STRASSE"],
+  ["ΟΔΟΣ", "οδος", "οδοσ"],
+  ["IŞIK", "işik"],
+  ["Işık"],
+  ["No 2"],
+  ["No ²"],
+]
+
+fn are_misspelled(one: Str, other: Str) -> Bool {
+  one != other and families.any(family => family.has(one) and family.has(other))
+}
+
+// A sheet that will do for both episodes.csv and forecast.csv.
+const both_headers = "show,episode,country,week,downloads,breaks,note\n"
+
+fn row_for_both(show: Str, episode: Str, country: Str, note: Str = "") -> Text {
+  "\"{show}\",\"{episode}\",\"{country}\",2027-W01,1,1,\"{note}\"\n"
+}
+
+fn episodes_verdict(text: Str) -> Text {
+  _ = read_episodes(text) catch e { return "{e}" }
+  "accepted"
+}
+
+fn downloads_verdict(text: Str) -> Text {
+  _ = read_downloads(text) catch e { return "{e}" }
+  "accepted"
+}
+
+test "two names in a column are refused exactly if they're alike" {
+  spellings = families.flat_map(family => copy family)
+  (one, other) = (each(spellings), each(spellings))
+  is_fine = not are_misspelled(one, other)
+  shows = both_headers + row_for_both(one, "1", "GB") + row_for_both(other, "2", "IE")
+  episodes = both_headers + row_for_both("A", one, "GB") + row_for_both("A", other, "IE")
+  countries = both_headers + row_for_both("A", "1", one) + row_for_both("B", "2", other)
+  for text in [shows, episodes] {
+    expect (episodes_verdict(text) == "accepted") == is_fine
+    expect (downloads_verdict(text) == "accepted") == is_fine
+  }
+
+  expect (downloads_verdict(countries) == "accepted") == is_fine
+}
+
+// With so few names, they often repeat, within a column and across them.
+table Drawn | spelling: Str {
+  upper     | "US"
+  lower     | "us"
+  longer    | "USA"
+  spaced    | "U S"
+  broken    | "U\nS"
+}
+
+// Each of these but `nothing` puts a row on a later line than its position would suggest.
+type Filler = nothing | blank_line | blank_row | long_note
+data DrawnRow { show: Drawn, episode: Drawn, country: Drawn, filler: Filler }
+
+// Every true complaint about names that appear on these lines. `of` follows the first name.
+fn complaints(kind: Str, names: [(Text, Int)], of: Str = "") -> List<Text> {
+  firsts = names.filter(((name, line)) => names.all(other => other.0 != name or other.1 >= line))
+  var found = List<Text>()
+  for at, (later, later_line) in firsts {
+    for (first, line) in firsts[..at] {
+      if not are_misspelled(first, later) { continue }
+      found.push(
+        "the {kind} \"{first}\"{of} on line {line} is also spelled \"{later}\" on line {later_line}"
+      )
+    }
+  }
+
+  found
+}
+
+test "a sheet is refused exactly if it has alike names, at their first lines" (drawn: [DrawnRow]) {
+  var text: Text = both_headers, placed = List<(DrawnRow, Int)>()
+  for row in drawn {
+    if row.filler is :blank_line { text.add("\n") }
+    if row.filler is :blank_row { text.add(",,,,,,\r\n") }
+    placed.push((row, text.count("\n") + 1))
+    note = if row.filler is :long_note { "two\nlines" } else { "" }
+    text.add(row_for_both(row.show.spelling, row.episode.spelling, row.country.spelling, note))
+
+    var faults = complaints("show", placed.map(((it, line)) => (copy it.show.spelling, line)))
+    for show in Drawn.all {
+      own = placed.filter(((it, _)) => it.show == show)
+      episodes = own.map(((it, line)) => (copy it.episode.spelling, line))
+      faults += complaints("episode", episodes, " of \"{show.spelling}\"")
+    }
+
+    expect is_right(episodes_verdict(text), faults)
+    faults += complaints("country", placed.map(((it, line)) => (copy it.country.spelling, line)))
+    expect is_right(downloads_verdict(text), faults)
+  }
+}
+
+fn is_right(verdict: Str, faults: [Text]) -> Bool {
+  if faults.is_empty() { verdict == "accepted" } else { faults.has(verdict) }
+}
+
+test "orders may have alike ids, advertisers and targets" {
+  orders = read_orders(order_header + "a,Acme,1,2,News;news,US,\nA,ACME,1,2,NEWS,us,")
+  expect orders.map(order => "{order.id} {order.advertiser}") == ["a Acme", "A ACME"]
+}
