@@ -1,7 +1,6 @@
 # Notes
 
 ## Open questions
-- **Are `US` and `us` the same country?** We compare names exactly, so the two ways to encode an accent differ too. A forecast row that's repeated under another spelling is therefore counted twice, with no warning. We could refuse names that differ only in such ways.
 - **Should a target whose weeks have no forecast get a warning?** It gets none, since orders may be signed beyond the forecast. So `--weeks 2072-W02`, mistyped for 2027, answers 0 as if it were sold out. We could warn, as we do of an unknown show.
 
 ## Rules that must always hold
@@ -11,6 +10,7 @@
 4. An order is left short only when no rearrangement could help it without taking plays from an order of equal or higher priority.
 5. Every order that is short is reported, with exactly the plays that it lacks.
 6. What is called sellable can be sold without taking a play from any signed order, and no more than that can.
+7. No answer of the command comes from a forecast that has alike names for a show, a country or a show's episode. README.md says which names are alike.
 
 ## Other rules
 - One download carries one play in each break, so 1,000 downloads of an episode with 3 breaks are a forecast of 3,000 plays.
@@ -21,6 +21,8 @@
 - A plan lists its slices in that same order. A slice's orders, and the shortfalls, come by priority and then as they were listed.
 - A plan ignores today's date. To plan again partway through, remove the past weeks and lower each order by what it has had.
 - Names are compared exactly, case included, once the spaces around them are dropped. That covers line breaks and every Unicode space, in a cell, a list or an option.
+- In telling whether names are alike, case is folded in full, so `Straße` and `STRASSE` are alike, and Turkish `Işık` and `IŞIK` aren't. A tab or a line break is a kind of space. The zero-width spaces are U+200B, U+2060 and U+FEFF, and one of them alone doesn't make a gap.
+- A refusal of alike names gives the line on which each one's first row starts. If there are several faults, it reports just one.
 - A target may name a show or a country that has no forecast. It gets no plays there, and the command warns of the name.
 - Input is refused if it repeats an episode, an order's id, or an episode's forecast for a slice, or forecasts an episode whose breaks aren't listed.
 - The command refuses a show or a country whose name is blank or has a semicolon, in a file or an option, since no order could list it.

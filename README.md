@@ -40,6 +40,18 @@ That last slice is full in the plan, but `sleep` can move elsewhere, so 10,000 o
 
 The exit code is 0 even if orders are short, 2 for bad input, and 3 if the output couldn't be written.
 
+### Slips of the keyboard
+
+A name that's spelled two ways could sell the same listeners twice. So every command refuses a folder whose episodes.csv or forecast.csv has *alike* names for two shows, two countries or two episodes of one show, even if no row is repeated:
+
+    commitments: example/forecast.csv: the country "US" on line 2 is also spelled "us" on line 9
+
+Names are alike if they differ only in case, in whether an accented letter is one character or two, in the kind or number of spaces between words, or in zero-width spaces. **Other pairs, such as `US` and `USA`, aren't noticed.** Accents count, so `Café` and `Cafe` are two shows.
+
+Names are never merged or respelled, and those in orders.csv aren't checked this way. A target that names `us` where the forecast has only `US` gets a warning, and no plays there.
+
+This check is the command's. The library compares names exactly, so a program that calls it has to keep to one spelling itself.
+
 ## The library
 
 The library is src/commitments/, and does no input or output. example/demo.stet is a whole program to start from, which `stet build example/demo.stet -o tmp/demo` builds.

@@ -17,9 +17,19 @@ pub Label is FromText {
   }
 }
 
-// Text that's pasted from a web page may have zero-width spaces, which `is_space` leaves out.
 fn trim_spaces(text: Str) -> Str {
-  unicode.trim_where(text, char => char.is_space() or char is '\u{200b}' | '\u{2060}' | '\u{feff}')
+  unicode.trim_where(text, char => char.is_space() or is_zero_width(char))
+}
+
+// Text that's pasted from a web page may have zero-width spaces, which `is_space` leaves out.
+fn is_zero_width(char: Char) -> Bool { char is '\u{200b}' | '\u{2060}' | '\u{feff}' }
+
+// Two different names are alike if they have the same likeness. It leaves out case, how an accent
+// is encoded, the kind and number of spaces in a gap, and zero-width spaces.
+pub fn likeness(name: Str) -> Text {
+  // These go first, since one could split a gap in two, or part a letter from its accent.
+  visible = unicode.split_where(name, is_zero_width).join("")
+  unicode.name_key(unicode.words(visible).join(" "))
 }
 
 // A spreadsheet's cell may have tabs and line breaks. Any other control character could make a

@@ -5,6 +5,7 @@ import ./commitments/forecast { Downloads, Episode }
 import ./commitments/plan { Order }
 import ./commitments/weeks { Week, Weeks }
 import ./names { Label, Listable, Name, NameList }
+import ./spelling { Mention, Spelling, TwoSpellings, find_alike }
 
 data EpisodeRow { show: Listable, episode: Name, breaks: Count }
 data ForecastRow { show: Listable, episode: Name, country: Listable, week: Week, downloads: Count }
@@ -24,16 +25,30 @@ ForecastRow is csv.Csv
 OrderRow is csv.Csv
 
 pub fn read_episodes(text: Str) -> List<Episode> {
-  rows<EpisodeRow>(text)
+  episodes = rows<EpisodeRow>(text)
     .map(row => Episode { show: row.show.text(), name: row.episode.text(), breaks: row.breaks })
+  refuse_alike<EpisodeRow>(text, episodes.map(episode => Mention.show(episode.show)))
+  refuse_alike<EpisodeRow>(
+    text,
+    episodes.map(episode => Mention.episode(episode.show, episode.name)),
+  )
+  episodes
 }
 
 pub fn read_downloads(text: Str) -> List<Downloads> {
-  rows<ForecastRow>(text).map(row => Downloads {
+  downloads = rows<ForecastRow>(text).map(row => Downloads {
     slice: Slice { week: row.week, show: row.show.text(), country: row.country.text() },
     episode: row.episode.text(),
     count: row.downloads,
   })
+
+  refuse_alike<ForecastRow>(text, downloads.map(row => Mention.show(row.slice.show)))
+  refuse_alike<ForecastRow>(text, downloads.map(row => Mention.country(row.slice.country)))
+  refuse_alike<ForecastRow>(
+    text,
+    downloads.map(row => Mention.episode(row.slice.show, row.episode)),
+  )
+  downloads
 }
 
 pub fn read_orders(text: Str) -> List<Order> {
@@ -50,6 +65,28 @@ pub fn read_orders(text: Str) -> List<Order> {
   })
 }
 
-fn rows<Row: csv.Csv + Owned>(text: Str) -> List<Row> {
-  csv.decode<Row>(text, ',', csv.RecordOptions { trim_cells: true })
+const record_options = csv.RecordOptions { trim_cells: true }
+
+fn rows<Row: csv.Csv + Owned>(text: Str) -> List<Row> { csv.decode<Row>(text, ',', record_options) }
+
+// There's one mention for each of the text's `rows`.
+fn refuse_alike<Row: csv.Csv + Owned>(text: Str, mentions: [Mention]) {
+  (first, second) = find_alike(mentions) else return
+  lines = lines_of_rows<Row>(text)
+  fail TwoSpellings {
+    first: Spelling { mention: mentions[first], line: lines[first] },
+    second: Spelling { mention: mentions[second], line: lines[second] },
+  }
+}
+
+// The line on which each of the `rows` starts, in a text that they were read from.
+fn lines_of_rows<Row: csv.Csv + Owned>(text: Str) -> List<Size> {
+  var reader = csv.named_reader(text, ','), lines = List<Size>()
+  while reader.next() {
+    // Only a blank row can fail here, and `rows` skipped it.
+    _ = reader.decode<Row>(record_options) catch _ { continue }
+    lines.push(reader.line)
+  }
+
+  lines
 }

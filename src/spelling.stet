@@ -1,0 +1,47 @@
+// Finds a name that's spelled in two ways, which the library would take for two audiences.
+import ./names { likeness }
+
+// A name, and what it's the name of. An episode's name only has to stand out within its show.
+pub type Mention = show(Text) | country(Text) | episode(show: Text, name: Text)
+
+fn Mention.key(self) -> Mention {
+  match self {
+    :show(name) => :show(likeness(name))
+    :country(name) => :country(likeness(name))
+    :episode(show, name) => :episode(show, likeness(name))
+  }
+}
+
+// The positions at which two alike names first appear, if there are any.
+pub fn find_alike(mentions: [Mention]) -> (Size, Size)? {
+  var seen = Set<Mention>(), first_with_key = Map<Mention, Size>()
+  for at, mention in mentions {
+    // A forecast repeats a few names many times, and a key is slow to work out.
+    if seen.has(mention) { continue }
+    key = mention.key()
+    if first_with_key.get(key) is some(first) { return (first, at) }
+    _ = seen.add(mention)
+    first_with_key[key] = at
+  }
+
+  none
+}
+
+pub data Spelling { mention: Mention, line: Size }
+pub data TwoSpellings { first: Spelling, second: Spelling }
+
+pub TwoSpellings is Shown {
+  fn text(self) -> Text {
+    subject = match @first.mention {
+      :show(name) => "the show \"{name}\""
+      :country(name) => "the country \"{name}\""
+      :episode(show, name) => "the episode \"{name}\" of \"{show}\""
+    }
+
+    other = match @second.mention {
+      :show(name) | :country(name) | :episode(_, name) => name
+    }
+
+    "{subject} on line {@first.line} is also spelled \"{other}\" on line {@second.line}"
+  }
+}
