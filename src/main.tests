@@ -295,3 +295,60 @@ test "episodes may have alike names only if their shows differ" with scenarios {
     expect run_command("sellable in") == CommandResult { stdout: "16000\n" }
   })
 }
+
+fn warned(stdout: Str, warnings: [Str]) -> CommandResult {
+  lines = warnings.map(what => "commitments: warning: there's no forecast for the {what}\n")
+  CommandResult { stdout, stderr: lines.join("") }
+}
+
+test "a mistyped year gets a warning, after the target's names" with scenarios {
+  with_example(() => {
+    expect run_command("sellable in --weeks 2072-W02 --country us")
+      == warned("0\n", [`country "us"`, "week 2072-W02"])
+  })
+}
+
+test "weeks get no warning if any is forecast, for any show" with scenarios {
+  with_example(() => {
+    expect run_command("sellable in --weeks 2027-W01..2027-W04")
+      == CommandResult { stdout: "15000\n" }
+    expect run_command("sellable in --show 'Cold Cases' --weeks 2027-W03")
+      == CommandResult { stdout: "0\n" }
+  })
+}
+
+test "orders for the same weeks with no forecast get one warning" with scenarios {
+  added = """
+    a,Acme,4,100,,,2027-W09..2027-W10
+    b,Acme,4,200,,,2027-W09..2027-W10
+    c,Acme,4,300,,,2027-W03..2027-W10
+    """
+  expected = """
+    order,advertiser,ordered,planned,missing
+    rail,Northern Rail Pass,8000,3000,5000
+    a,Acme,100,0,100
+    b,Acme,200,0,200
+
+    """
+  with_example(() => {
+    write_file("in/orders.csv", orders + added)
+    expect run_command("shortfalls in") == warned(expected, ["weeks 2027-W09..2027-W10"])
+  })
+}
+
+test "a row of no downloads is a forecast, but a gap between rows isn't" with scenarios {
+  with_example(() => {
+    write_file("in/forecast.csv", downloads + "Cold Cases,40,US,2027-W06,0\n")
+    expect run_command("sellable in --weeks 2027-W06") == CommandResult { stdout: "0\n" }
+    expect run_command("sellable in --weeks 2027-W04..2027-W05")
+      == warned("0\n", ["weeks 2027-W04..2027-W05"])
+  })
+}
+
+test "a week is reported with the first target that gives it, in either form" with scenarios {
+  with_example(() => {
+    write_file("in/orders.csv", orders + "a,A,9,5,X,UK,2027-W09..2027-W09\nb,B,1,5,Y,,2027-W9\n")
+    expect run_command("sellable in --weeks 2027-W09")
+      == warned("0\n", [`show "X"`, `country "UK"`, "week 2027-W09", `show "Y"`])
+  })
+}
