@@ -1,5 +1,6 @@
 // Turns forecast downloads and the breaks in each episode into plays that can be sold.
 import ./audience { Count, Slice, Target, slices_sort_as_stated }
+import ./weeks { Weeks }
 
 pub data Episode { show: Text, name: Text, breaks: Count }
 
@@ -249,13 +250,15 @@ fn plays_by_slice(episodes: [Episode], downloads: [Downloads]) -> Map<Slice, Cou
   totals
 }
 
-pub type UnknownName = show(Text) | country(Text)
+pub type UnknownName = show(Text) | country(Text) | weeks(Weeks)
 
 pub UnknownName is Shown {
   fn text(self) -> Text {
     match self {
       :show(name) => "there's no forecast for the show \"{name}\""
       :country(name) => "there's no forecast for the country \"{name}\""
+      :weeks(weeks) if weeks.first == weeks.last => "there's no forecast for the week {weeks}"
+      :weeks(weeks) => "there's no forecast for the weeks {weeks}"
     }
   }
 }
@@ -310,6 +313,7 @@ spec fn UnknownName.is_in_any(self, targets: [Target]) -> Bool {
   match self {
     :show(name) => any target in targets { target.shows.has(name) }
     :country(name) => any target in targets { target.countries.has(name) }
+    :weeks(weeks) => any target in targets { target.weeks == weeks }
   }
 }
 
@@ -317,5 +321,6 @@ spec fn UnknownName.is_forecast(self, supplies: [Supply]) -> Bool {
   match self {
     :show(name) => any supply in supplies { supply.slice.show == name }
     :country(name) => any supply in supplies { supply.slice.country == name }
+    :weeks(weeks) => any supply in supplies { weeks.covers(supply.slice.week) }
   }
 }

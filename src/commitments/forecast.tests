@@ -1,4 +1,5 @@
 import random
+import time
 import ./samples { slice_of }
 import ./weeks { Week }
 
@@ -77,4 +78,27 @@ test "a refusal names what's wrong" {
     == `episode "short" of "News" is forecast twice for GB in 2027-W02`
   expect refusal(catalog, [good, row("News", "long", "US", 1 << 62)])
     == "the forecast comes to more than 9223372036854775807 plays"
+}
+
+test "weeks are unknown exactly if no row is in any of them" (is_forecast: [Bool; 5]) {
+  calendar = [(2026, 1), (2026, 52), (2026, 53), (2027, 1), (2072, 1)].map(
+    ((year, number)) => Week { year: time.Year(year), number }
+  )
+
+  var rows = List<Downloads>()
+  for at, week in reverse calendar {
+    slice = Slice { week, show: "Sport", country: "US" }
+    if is_forecast[at] { rows.push(Downloads { slice, episode: "ad-free", count: 0 }) }
+  }
+
+  var targets: List<Target> = [Target {}], expected = List<UnknownName>()
+  for last in 0..calendar.size {
+    for first in 0..=last {
+      weeks = Weeks { first: calendar[first], last: calendar[last] }
+      targets.push(Target { weeks })
+      if not is_forecast[first..last + 1].has(true) { expected.push(:weeks(weeks)) }
+    }
+  }
+
+  expect Forecast(catalog, rows).unknown_names(targets + targets) == expected
 }
