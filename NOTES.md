@@ -1,7 +1,7 @@
 # Notes
 
 ## Open questions
-- **Should a target whose weeks have no forecast get a warning?** It gets none, since orders may be signed beyond the forecast. So `--weeks 2072-W02`, mistyped for 2027, answers 0 as if it were sold out. We could warn, as we do of an unknown show.
+None.
 
 ## Rules that must always hold
 1. No slice is assigned more plays than its forecast.
@@ -11,6 +11,7 @@
 5. Every order that is short is reported, with exactly the plays that it lacks.
 6. What is called sellable can be sold without taking a play from any signed order, and no more than that can.
 7. No answer of the command comes from a forecast that has alike names for a show, a country or a show's episode. README.md says which names are alike.
+8. The host is warned of a target's weeks exactly when none of them is forecast.
 
 ## Other rules
 - One download carries one play in each break, so 1,000 downloads of an episode with 3 breaks are a forecast of 3,000 plays.
@@ -24,6 +25,7 @@
 - In telling whether names are alike, case is folded in full, so `Straße` and `STRASSE` are alike, and Turkish `Işık` and `IŞIK` aren't. A tab or a line break is a kind of space. The zero-width spaces are U+200B, U+2060 and U+FEFF, and one of them alone doesn't make a gap.
 - A refusal of alike names gives the line on which each one's first row starts. If there are several faults, it reports just one.
 - A target may name a show or a country that has no forecast. It gets no plays there, and the command warns of the name.
+- Each different name, week or range gets one warning, with the first target that gives it: its shows, then its countries, then its weeks. Orders come as they're listed, and then the options. A range of one week, such as `2027-W09..2027-W09`, is that week.
 - Input is refused if it repeats an episode, an order's id, or an episode's forecast for a slice, or forecasts an episode whose breaks aren't listed.
 - The command refuses a show or a country whose name is blank or has a semicolon, in a file or an option, since no order could list it.
 - It also refuses a name, an id or an advertiser with a control character in it, other than a tab or a line break. A warning or a refusal is always one line.

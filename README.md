@@ -52,6 +52,14 @@ Names are never merged or respelled, and those in orders.csv aren't checked this
 
 This check is the command's. The library compares names exactly, so a program that calls it has to keep to one spelling itself.
 
+Mistyped weeks would look sold out. So if an order or `--weeks` gives weeks, and the forecast has no row in any of them, you get a warning, and then the usual answer:
+
+    $ tmp/main sellable example --weeks 2072-W02
+    commitments: warning: there's no forecast for the week 2072-W02
+    0
+
+A row for any show or country counts, even with 0 downloads. Weeks that are only partly forecast get no warning.
+
 ## The library
 
 The library is src/commitments/, and does no input or output. example/demo.stet is a whole program to start from, which `stet build example/demo.stet -o tmp/demo` builds.
@@ -63,7 +71,7 @@ The library is src/commitments/, and does no input or output. example/demo.stet 
 | `plan.deliveries()` | each slice, with the orders that get its plays |
 | `plan.shortfalls()` | the orders that are short, and by how much |
 | `plan.sellable(target)` | the most that a new order could get at no signed order's cost |
-| `forecast.unknown_names(targets)` | the shows and countries that may be misspelled |
+| `forecast.unknown_names(targets)` | the shows, countries and weeks that may be mistyped |
 
 ## What's proved
 
@@ -77,7 +85,7 @@ These hold of the library for all inputs.
 **The forecast.**
 - A slice's forecast is its downloads times their episodes' breaks, and no slice is left out, made up or counted twice.
 - Slices come by week, then show, then country. Shuffling the episodes or the rows gives the same forecast.
-- `unknown_names` lists exactly the shows and countries that a target names and no slice has, each once.
+- `unknown_names` lists exactly the shows and countries that a target names and no slice has, and each target's week or range that no slice is in. It lists each once.
 
 **The plan.**
 - No slice is assigned more plays than its forecast.
@@ -94,7 +102,7 @@ These hold of the library for all inputs.
 
 - That in the finished plan, nobody has plays past a slice of their target that has some spare. The proofs are about each move, and would allow freeing more plays than are then used.
 - That what's sellable can be signed at any priority, and costs nobody a play in the new plan.
-- The wording of a refusal or a warning.
+- The wording of a refusal or a warning, and the order of the warnings.
 - The whole command: reading and writing CSV, weeks as text, warnings and exit codes. The proofs stop at the records that the library is given and returns. In the command, indexes and sums that aren't proved safe are checked at run time.
 
 The tests also compare the library with two independent models on small inputs. test/large.py audits the built command's plan, shortfalls and sellable counts for 26,000 slices and 1,000 orders.

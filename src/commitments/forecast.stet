@@ -263,7 +263,8 @@ pub UnknownName is Shown {
   }
 }
 
-// The names in these targets that no slice has. They're allowed, but are likely to be misspelled.
+// The names in these targets that no slice has, and the runs of weeks that no slice is in. They're
+// allowed, but are likely to be mistyped.
 pub fn Forecast.unknown_names(self, targets: [Target]) -> List<UnknownName> {
   claim terminates
   claim never panics
@@ -304,9 +305,18 @@ pub fn Forecast.unknown_names(self, targets: [Target]) -> List<UnknownName> {
 
       if not countries.has(name) { _ = unknown.add(:country(name)) }
     }
+
+    if target.weeks is some(weeks) and not @has_any_of(weeks) { _ = unknown.add(:weeks(weeks)) }
   }
 
   unknown.keys()
+}
+
+fn Forecast.has_any_of(self, weeks: Weeks) -> Bool {
+  claim result == any supply in @supplies { weeks.covers(supply.slice.week) }
+
+  start = @supplies.partition_point(supply => supply.slice.week < weeks.first)
+  @supplies.get(start) is some(supply) and supply.slice.week <= weeks.last
 }
 
 spec fn UnknownName.is_in_any(self, targets: [Target]) -> Bool {
