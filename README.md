@@ -75,7 +75,7 @@ The library is src/commitments/, and does no input or output. example/demo.stet 
 
 ## What's proved
 
-These hold of the library for all inputs.
+These hold for all inputs. All but the last are about the library.
 
 **It always answers.** Each call in the table above ends and doesn't crash, given enough memory. The proof doesn't say how soon.
 - A forecast is refused exactly if it repeats an episode, repeats an episode's row for a slice, names an episode that isn't listed, or comes to more than 2^63 - 1 plays.
@@ -98,12 +98,15 @@ These hold of the library for all inputs.
 - The shortfalls are exactly the orders whose deliveries add up to less than they ordered, each with the difference.
 - What's called sellable can be delivered while every signed order keeps its planned total, and no more can.
 
+**The command** never plans from an episodes.csv or a forecast.csv in which two spellings of a show, a country or a show's episode have the same *likeness*, which is the key that it compares them by.
+
 ## What's only tested
 
 - That in the finished plan, nobody has plays past a slice of their target that has some spare. The proofs are about each move, and would allow freeing more plays than are then used.
 - That what's sellable can be signed at any priority, and costs nobody a play in the new plan.
 - The wording of a refusal or a warning, and the order of the warnings.
-- The whole command: reading and writing CSV, weeks as text, warnings and exit codes. The proofs stop at the records that the library is given and returns. In the command, indexes and sums that aren't proved safe are checked at run time.
+- That names have the same likeness exactly if they're the same or alike, as described above, and that a file with no alike names is accepted.
+- The rest of the command: reading and writing CSV, weeks as text, line numbers, warnings and exit codes. The library's proofs stop at the records that the library is given and returns. In the command, indexes and sums that aren't proved safe are checked at run time.
 
 The tests also compare the library with two independent models on small inputs. test/large.py audits the built command's plan, shortfalls and sellable counts for 26,000 slices and 1,000 orders.
 

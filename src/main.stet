@@ -6,9 +6,29 @@ import ./commitments/audience { Target }
 import ./commitments/forecast { Forecast }
 import ./commitments/plan { Plan }
 import ./commitments/weeks { Weeks }
-import ./names { Listable }
+import ./names { Listable, are_alike }
 import ./reports
 import ./sheets
+
+// Every answer comes from a Forecast, and none is made from a file that has alike names.
+claim before Forecast.new(episodes, _) {
+  every one in episodes {
+    every other in episodes {
+      not are_alike(one.show, other.show)
+        and not (one.show == other.show and are_alike(one.name, other.name))
+    }
+  }
+}
+
+claim before Forecast.new(_, downloads) {
+  every one in downloads {
+    every other in downloads {
+      not are_alike(one.slice.show, other.slice.show)
+        and not are_alike(one.slice.country, other.slice.country)
+        and not (one.slice.show == other.slice.show and are_alike(one.episode, other.episode))
+    }
+  }
+}
 
 // Shares forecast podcast plays among signed orders. FOLDER holds episodes.csv, forecast.csv and
 // orders.csv.

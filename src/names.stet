@@ -24,8 +24,10 @@ fn trim_spaces(text: Str) -> Str {
 // Text that's pasted from a web page may have zero-width spaces, which `is_space` leaves out.
 fn is_zero_width(char: Char) -> Bool { char is '\u{200b}' | '\u{2060}' | '\u{feff}' }
 
-// Two different names are alike if they have the same likeness. It leaves out case, how an accent
-// is encoded, the kind and number of spaces in a gap, and zero-width spaces.
+pub fn are_alike(one: Str, other: Str) -> Bool { one != other and likeness(one) == likeness(other) }
+
+// What's left of a name without its case, how its accents are encoded, the kind and number of
+// spaces in each gap, and its zero-width spaces.
 pub fn likeness(name: Str) -> Text {
   // These go first, since one could split a gap in two, or part a letter from its accent.
   visible = unicode.split_where(name, is_zero_width).join("")

@@ -5,7 +5,7 @@ import ./commitments/forecast { Downloads, Episode }
 import ./commitments/plan { Order }
 import ./commitments/weeks { Week, Weeks }
 import ./names { Label, Listable, Name, NameList }
-import ./spelling { Mention, Spelling, TwoSpellings, find_alike }
+import ./spelling { Mention, Spelling, TwoSpellings, find_alike, none_are_alike }
 
 data EpisodeRow { show: Listable, episode: Name, breaks: Count }
 data ForecastRow { show: Listable, episode: Name, country: Listable, week: Week, downloads: Count }
@@ -71,6 +71,8 @@ fn rows<Row: csv.Csv + Owned>(text: Str) -> List<Row> { csv.decode<Row>(text, ',
 
 // There's one mention for each of the text's `rows`.
 fn refuse_alike<Row: csv.Csv + Owned>(text: Str, mentions: [Mention]) {
+  claim succeeds == none_are_alike(mentions)
+
   (first, second) = find_alike(mentions) else return
   lines = lines_of_rows<Row>(text)
   fail TwoSpellings {

@@ -12,10 +12,35 @@ fn Mention.key(self) -> Mention {
   }
 }
 
+spec fn Mention.is_like(self, other: Mention) -> Bool { self != other and @key() == other.key() }
+
+pub spec fn none_are_alike(mentions: [Mention]) -> Bool {
+  every one in mentions {
+    every other in mentions { not one.is_like(other) }
+  }
+}
+
 // The positions at which two alike names first appear, if there are any.
 pub fn find_alike(mentions: [Mention]) -> (Size, Size)? {
+  claim (result is none) == none_are_alike(mentions)
+  claim if result is some((first, second)) {
+    first < second < mentions.size
+      and mentions[first].is_like(mentions[second])
+      and not mentions[..first].has(mentions[first])
+      and not mentions[..second].has(mentions[second])
+  }
+
   var seen = Set<Mention>(), first_with_key = Map<Mention, Size>()
   for at, mention in mentions {
+    invariant every other: Mention { seen.has(other) == mentions[..at].has(other) }
+    invariant every earlier in mentions[..at] {
+      first_with_key.get(earlier.key()) is some(first) and first < at and mentions[first] == earlier
+    }
+
+    invariant every key, first in first_with_key {
+      first < at and mentions[first].key() == key and not mentions[..first].has(mentions[first])
+    }
+
     // A forecast repeats a few names many times, and a key is slow to work out.
     if seen.has(mention) { continue }
     key = mention.key()
