@@ -98,7 +98,7 @@ These hold for all inputs. All but the last are about the library.
 - The shortfalls are exactly the orders whose deliveries add up to less than they ordered, each with the difference.
 - What's called sellable can be delivered while every signed order keeps its planned total, and no more can.
 
-**The command** never plans from an episodes.csv or a forecast.csv in which two spellings of a show, a country or a show's episode have the same *likeness*, which is the key that it compares them by.
+**The command** compares names by a key, their *likeness*. It never makes a forecast from episodes, or from rows of downloads, among which two spellings of a show, a country or a show's episode have the same likeness. Reading those from the files is only tested.
 
 ## What's only tested
 
