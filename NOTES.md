@@ -7,16 +7,20 @@ None.
 1. No slice is assigned more plays than its forecast.
 2. Nobody receives plays outside their target.
 3. Every count is whole and never negative, and nobody receives more plays than they ordered.
-4. An order is left short only when no rearrangement could help it without taking plays from an order of equal or higher priority.
+4. An order is short, or a paced order's week is behind, only when no rearrangement under the ceilings could help without costing an order served before it some of its total or of its plays toward a goal. A week also yields to its own order's earlier goals.
 5. Every order that is short is reported, with exactly the plays that it lacks.
-6. What is called sellable can be sold without taking a play from any signed order, and no more than that can.
+6. What is called sellable, even or not, can be sold at no such cost to any signed order, and no more than that can.
 7. No answer of the command comes from a forecast that has alike names for a show, a country or a show's episode. README.md says which names are alike.
 8. The host is warned of a target's weeks exactly when none of them is forecast.
+9. No paced order gets more in a week than that week's ceiling.
+10. Nothing is paced over no weeks or more than 104, by the command or the library.
 
 ## Other rules
 - One download carries one play in each break, so 1,000 downloads of an episode with 3 breaks are a forecast of 3,000 plays.
 - Orders of equal priority are filled as they're listed, and not pro rata.
-- For now there's no pacing and no frequency cap.
+- For now there's no frequency cap.
+- Catch-up plays take all the spare plays that their ceilings allow, earliest first, before they move anyone aside.
+- `pacing` is read exactly, apart from the spaces and tabs around it, so `Even` and `even + 25%` are refused. A leeway may have leading zeros.
 - The times and memory in README.md are acceptable for networks of those sizes. Checks of the input mustn't add noticeably to them.
 - An order takes spare plays from the earliest week first, and within a week by the names of shows and then countries. So does one that is moved aside. The order of the forecast's rows makes no difference.
 - A plan lists its slices in that same order. A slice's orders, and the shortfalls, come by priority and then as they were listed.
@@ -29,7 +33,7 @@ None.
 - Input is refused if it repeats an episode, an order's id, or an episode's forecast for a slice, or forecasts an episode whose breaks aren't listed.
 - The command refuses a show or a country whose name is blank or has a semicolon, in a file or an option, since no order could list it.
 - It also refuses a name, an id or an advertiser with a control character in it, other than a tab or a line break. A warning or a refusal is always one line.
-- A file has to have all of its columns, in any order. Other columns are ignored.
+- A file has to have all of its columns but `pacing`, in any order. Other columns are ignored.
 - A file that's a link to somewhere outside its folder is refused.
 - The whole forecast may come to at most 2^63 - 1 plays.
 - In the output, a name that a spreadsheet would run as a formula gets a ' before it.
