@@ -34,6 +34,45 @@ pub spec fn Weeks.covers(self, week: Week) -> Bool {
 
 pub spec fn Week.serial(self) -> Int { @year * 100 + @number }
 
+// The list has each of these weeks, earliest first, and no others.
+pub spec fn Weeks.are_listed_in(self, list: [Week]) -> Bool {
+  are_rising(list) and every week: Week { list.has(week) == @covers(week) }
+}
+
+pub spec fn are_rising(list: [Week]) -> Bool {
+  every later, week in list {
+    every earlier in 0..later { list[earlier].serial() < week.serial() }
+  }
+}
+
+// Lists the weeks, and stops early if it reaches `limit`.
+pub fn Weeks.first_weeks(self, limit: u8) -> List<Week> {
+  proved require limit > 0
+  claim terminates
+  claim never panics
+  claim 0 < result.size <= limit and are_rising(result)
+  claim every week in result { @covers(week) }
+  claim result.size == limit or @are_listed_in(result)
+
+  var week = @first, list: List<Week> = [@first]
+  while week < @last and list.size < limit {
+    invariant list.last() == week and @covers(week) and are_rising(list) and list.size <= limit
+    invariant every other: Week {
+      list.has(other) == (@first.serial() <= other.serial() <= week.serial())
+    }
+
+    week = if week.number < weeks_in(week.year) {
+      Week { year: week.year, number: week.number + 1 }
+    } else {
+      Week { year: week.year + 1, number: 1 }
+    }
+
+    list.push(week)
+  }
+
+  list
+}
+
 pub Weeks is Shown {
   fn text(self) -> Text {
     if @first == @last { "{@first}" } else { "{@first}..{@last}" }
