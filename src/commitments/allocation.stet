@@ -154,6 +154,16 @@ pub fn Allocation.add(edit self, take reach: Reach, wanted: Count) -> Count {
   given
 }
 
+// Adds a slice that only `order` reaches so far, and gives it all of that slice's plays.
+pub fn Allocation.add_slice(edit self, order: Size, plays: Count) {
+  proved require order < @reaches.size and @total(order) + plays <= Int.max_value()
+
+  var stock = Stock(plays)
+  stock.assign(order, plays)
+  @reaches[order] = Frozen.of(@reaches[order][..] + [@stocks.size])
+  @stocks.push(stock)
+}
+
 // Gives an order up to `wanted` of the plays in its reach that nobody holds, and returns how many.
 fn Allocation.take_spare(edit self, order: Size, wanted: Count) -> Count {
   proved require order < @reaches.size and @total(order) + wanted <= Int.max_value()

@@ -88,3 +88,12 @@ test "after any moves, no order has plays past a slice of its reach that has som
     }
   }
 }
+
+test "an order is moved out of a slice that was added for it, as out of any other" {
+  var allocation = Allocation([10])
+  expect allocation.add(reach([0]), 6) == 6
+  allocation.add_slice(0, 7)
+  expect allocation.row(0) == [6, 7]
+  expect allocation.add(reach([1]), 5) == 4
+  expect allocation.row(0) == [10, 3]
+}
