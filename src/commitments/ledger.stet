@@ -21,13 +21,27 @@ pub data Booking {
   total: Count = 0,
 }
 
+pub spec fn Booking.kept_in(self, leg: Int) -> Count { @kept.get(leg) else 0 }
+
 pub type Ledger {
+  pub readonly slice_count: Size,  // the real slices, which the reserves come after
   pub readonly allocation: Allocation,
   pub readonly bookings: List<Booking> = [],  // by order
   pub readonly owners: List<Size> = [],       // the order that each line belongs to
 }
 
-pub fn Ledger.new(capacities: [Count]) -> Ledger { Ledger { allocation: Allocation(capacities) } }
+// The plays that an order has in each real slice.
+pub spec fn Ledger.row(self, order: Int) -> [Count] {
+  @allocation.stocks[..@slice_count].map(stock => stock.plays_owned(order, @owners))
+}
+
+pub spec fn Ledger.grid(self) -> [List<Count>] {
+  range_list(0, @bookings.size).map(order => @row(order))
+}
+
+pub fn Ledger.new(capacities: [Count]) -> Ledger {
+  Ledger { slice_count: capacities.size, allocation: Allocation(capacities) }
+}
 
 // Adds an order, and returns its total. It gets what it can of each goal in turn, and then catches
 // up. Earlier orders may be moved, but keep their totals and their plays toward each goal.

@@ -1,51 +1,74 @@
 // Plans the delivery of signed orders against a forecast. This is the library's entry point.
 part proofs/plan
 
-import ./allocation { Allocation, Reach, own_grid_is_allowed }
 import ./audience { Count, Slice, Target }
+import ./demand { Demand, Reaches }
 import ./forecast { Forecast, Supply }
+import ./ledger { Ledger }
+import ./pacing { Pacing, flight_of, max_flight_weeks }
 import ./promises {
-  is_possible, is_reach_of, latest_order_has_its_most, no_order_exceeds_forecast, stands_for,
+  costs_nothing, helps, is_fairly_served, is_possible, no_order_exceeds_forecast, plays_in,
 }
-import ./stock { holding_is_its_entry }
+import ./weeks { Week }
 
 // A promise of plays to an advertiser. Priority 1 is higher than priority 2.
-pub data Order { id: Text, advertiser: Text, priority: Int, plays: Count, target: Target }
+pub data Order {
+  id: Text,
+  advertiser: Text,
+  priority: Int,
+  plays: Count,
+  target: Target,
+  pacing: Pacing? = none,  // over the target's weeks
+}
 
 pub type Plan {
   pub readonly supplies: List<Supply>,
   pub readonly orders: List<Order>,   // highest priority first, and ties as they were listed
   pub readonly planned: List<Count>,  // the total that each of those orders gets
-  allocation: Allocation,
+  demands: List<Demand>,
+  ledger: Ledger,
 }
-  claim @planned.size == @orders.size and @allocation.reaches.size == @orders.size
-  claim stands_for(@allocation, @supplies, targets_of(@orders))
-  claim every order, plays in @planned { plays == @allocation.total(order) }
+  claim @planned.size == @orders.size and @ledger.bookings.size == @orders.size
+  claim are_demands_of(@demands, @orders)
+  claim every order, plays in @planned { plays == @ledger.bookings[order].total }
   claim @supplies.sum(supply => supply.plays) <= Int.max_value()
 
   // Nobody gets more than they ordered.
   claim every order, plays in @planned { plays <= @orders[order].plays }
 
-  claim every order in 0..@orders.size { is_fairly_served(order, @supplies, @orders, @planned) }
-
-spec fn targets_of(orders: [Order]) -> [Target] { orders.map(order => order.target) }
-
-// If the order is short, any rival that helps it takes plays from one of equal or higher priority.
-spec fn is_fairly_served(
-  order: Size,
-  supplies: [Supply],
-  orders: [Order],
-  planned: [Count],
-) -> Bool {
-  require order < planned.size <= orders.size
-
-  planned[order] == orders[order].plays or every rival: List<List<Count>> {
-    if is_possible(rival, supplies, targets_of(orders)) and rival[order].sum() > planned[order] {
-      any other in 0..order {
-        orders[other].priority <= orders[order].priority and rival[other].sum() < planned[other]
-      }
-    }
+  claim every later, order in @orders {
+    every earlier in 0..later { @orders[earlier].priority <= order.priority }
   }
+
+  claim every order in 0..@orders.size {
+    is_fairly_served(order, @supplies, @demands, @ledger.bookings)
+  }
+
+spec fn are_demands_of(demands: [Demand], orders: [Order]) -> Bool {
+  demands.size == orders.size and every at, order in orders { order.asks_for(demands[at]) }
+}
+
+spec fn Order.asks_for(self, demand: Demand) -> Bool {
+  if demand.target != @target or demand.plays != @plays { return false }
+  pacing = @pacing else return demand.quotas.is_empty()
+  flight = demand.quotas.map(quota => quota.week)
+  @target.weeks is some(weeks)
+    and weeks.are_listed_in(flight)
+    and flight.size <= max_flight_weeks
+    and pacing.divides(@plays, flight, demand.quotas)
+}
+
+fn Order.demand(self) -> Demand {
+  claim fails == @is_unpaceable()
+  claim if succeeds { @asks_for(result) }
+
+  pacing = @pacing else return Demand { target: @target, plays: @plays }
+  flight = flight_of(@target.weeks) else fail UnpaceableOrder { id: @id }
+  Demand { target: @target, plays: @plays, quotas: pacing.quotas(@plays, flight) }
+}
+
+spec fn Order.is_unpaceable(self) -> Bool {
+  @pacing is not none and flight_of(@target.weeks) is none
 }
 
 // The first has the higher priority, or they tie and it's listed first.
@@ -60,17 +83,29 @@ pub RepeatedOrder is Shown {
   fn text(self) -> Text { "order \"{@id}\" is listed twice" }
 }
 
+pub data UnpaceableOrder { id: Text }
+
+pub UnpaceableOrder is Shown {
+  fn text(self) -> Text {
+    "order \"{@id}\" is paced, so it needs from 1 to {max_flight_weeks} weeks"
+  }
+}
+
 pub fn Plan.new(forecast: Forecast, signed: [Order]) -> Plan {
   claim terminates
   claim never panics
   claim fails == any later, order in signed {
-    any earlier in 0..later { signed[earlier].id == order.id }
+    order.is_unpaceable() or any earlier in 0..later { signed[earlier].id == order.id }
   }
 
-  claim if fails repeated {
+  claim if fails RepeatedOrder(repeated) {
     any later, order in signed {
       order.id == repeated.id and any earlier in 0..later { signed[earlier].id == order.id }
     }
+  }
+
+  claim if fails UnpaceableOrder(named) {
+    any order in signed { order.id == named.id and order.is_unpaceable() }
   }
 
   claim if succeeds {
@@ -92,15 +127,18 @@ pub fn Plan.new(forecast: Forecast, signed: [Order]) -> Plan {
     if not ids.add(order.id) { fail RepeatedOrder { id: order.id } }
   }
 
-  allocate(forecast.supplies, signed.sorted_by(order => order.priority))
+  orders = signed.sorted_by(order => order.priority)
+  var demands = List<Demand>()
+  for order in orders { demands.push(order.demand()) }
+  allocate(forecast.supplies, orders, demands)
 }
 
 // Orders that are served later never cost an order a play. If two plans of the same forecast begin
-// with the same `count` orders, each of those gets the same total in both.
+// with the same `count` orders, each of those keeps the same in both.
 pub proof fn later_orders_cost_nothing(one: Plan, other: Plan, count: Size) {
   require one.supplies == other.supplies, count <= one.orders.size, count <= other.orders.size
   require every at in 0..count { one.orders[at] == other.orders[at] }
-  claim every at in 0..count { one.planned[at] == other.planned[at] }
+  claim every at in 0..count { one.keeps_the_same(at, other) }
 
   if count > 0 {
     later_orders_cost_nothing(one, other, count - 1)
@@ -109,54 +147,32 @@ pub proof fn later_orders_cost_nothing(one: Plan, other: Plan, count: Size) {
   }
 }
 
+// The order has the same total in both plans, and the same plays toward each goal.
+spec fn Plan.keeps_the_same(self, order: Size, other: Plan) -> Bool {
+  require order < @orders.size and order < other.orders.size
+
+  @planned[order] == other.planned[order] and every at in 0..@demands[order].quotas.size {
+    @ledger.bookings[order].kept_in(at) == other.ledger.bookings[order].kept_in(at)
+  }
+}
+
 // Serves the orders in the sequence that they're given in.
-fn allocate(supplies: [Supply], take orders: List<Order>) -> Plan {
+fn allocate(supplies: [Supply], take orders: List<Order>, take demands: List<Demand>) -> Plan {
   proved require every later, order in orders {
     every earlier in 0..later { orders[earlier].priority <= order.priority }
   }
 
+  proved require are_demands_of(demands, orders)
   proved require supplies.sum(supply => supply.plays) <= Int.max_value()
   claim result.supplies == supplies and result.orders == old orders
 
-  var allocation = Allocation(supplies.map(supply => supply.plays))
-  var planned = List<Count>(), reaches = Map<Target, Reach>()
-  for at, order in orders {
-    invariant planned.size == at and allocation.reaches.size == at
-
-    // This lets what's proved of the allocation's numbers speak of slices and targets.
-    invariant stands_for(allocation, supplies, targets_of(orders))
-    invariant every target, reach in reaches { is_reach_of(reach, target, supplies) }
-    invariant every done, plays in planned {
-      plays == allocation.total(done) and plays <= orders[done].plays
-    }
-
-    invariant every done in 0..at { is_fairly_served(done, supplies, orders, planned) }
-
-    if not reaches.has(order.target) { reaches[order.target] = reach_of(order.target, supplies) }
-    planned.push(allocation.add(reaches[order.target], order.plays))
-    prove every rival: List<List<Count>> {
-      if planned[at] < order.plays
-          and is_possible(rival, supplies, targets_of(orders))
-          and rival[at].sum() > planned[at] {
-        any other in 0..at { rival[other].sum() < planned[other] }
-      }
-    } by {
-      latest_order_has_its_most(allocation, supplies, targets_of(orders), at, rival)
-    }
+  var ledger = Ledger(supplies.map(supply => supply.plays))
+  var planned = List<Count>(), reaches = Reaches()
+  for demand in demands {
+    planned.push(ledger.book(demand.legs(supplies, edit reaches), demand.plays))
   }
 
-  Plan { supplies, orders, planned, allocation }
-}
-
-fn reach_of(target: Target, supplies: [Supply]) -> Reach {
-  claim is_reach_of(result, target, supplies)
-
-  var reach = List<Size>()
-  for slice, supply in supplies {
-    if target.includes(supply.slice) { reach.push(slice) }
-  }
-
-  Frozen.of(reach)
+  Plan { supplies, orders, planned, demands, ledger }
 }
 
 // What is to be played to one slice.
@@ -176,22 +192,21 @@ pub fn Plan.deliveries(self) -> List<Delivery> {
     result.sum(delivery => plays_for(order, delivery.shares)) == plays
   }
 
+  // No paced order gets more in a week than its ceiling.
+  claim every order, demand in @demands {
+    every quota in demand.quotas { delivered_in(quota.week, order, result) <= quota.ceiling }
+  }
+
   List.filled_by(@supplies.size, slice => @delivery(slice))
 }
 
 fn Plan.delivery(self, slice: Size) -> Delivery {
   proved require slice < @supplies.size
   claim @is_within_bounds(result, @supplies[slice]) and are_by_priority(result.shares)
-  claim every order: Size {
-    plays_for(order, result.shares) == @allocation.stocks[slice].plays_of(order)
-  }
+  claim every order: Size { plays_for(order, result.shares) == @ledger.row(order)[slice] }
 
-  stock = @allocation.stocks[slice]
-  var shares = stock.held.map((order, plays) => Share { order, plays })
-  prove every order: Size { plays_for(order, shares) == stock.plays_of(order) } by {
-    holding_is_its_entry(stock, order)
-  }
-
+  stock = @ledger.allocation.stocks[slice]
+  var shares = stock.held.map((line, plays) => Share { order: @ledger.owners[line], plays })
   shares.sort_by(share => share.order)
   Delivery { slice: @supplies[slice].slice, shares }
 }
@@ -214,6 +229,14 @@ spec fn are_by_priority(shares: [Share]) -> Bool {
 
 spec fn plays_for(order: Int, shares: [Share]) -> Int {
   shares.sum(share => if share.order == order { share.plays } else { 0 })
+}
+
+spec fn delivered_in(week: Week, order: Int, deliveries: [Delivery]) -> Int {
+  deliveries.sum(delivery => if delivery.slice.week == week {
+    plays_for(order, delivery.shares)
+  } else {
+    0
+  })
 }
 
 pub data Shortfall { order: Order, planned: Count, missing: Count }
@@ -242,7 +265,7 @@ pub fn Plan.shortfalls(self) -> List<Shortfall> {
   shortfalls
 }
 
-// The most plays that a new order for `target` could get without any signed order getting fewer.
+// The most plays that a new order for `target` could get at no signed order's cost.
 // Targets compete for the same plays, so the answers for several of them can't be added up.
 pub fn Plan.sellable(self, target: Target) -> Count {
   claim terminates
@@ -255,27 +278,15 @@ pub fn Plan.sellable(self, target: Target) -> Count {
     if @admits_newcomer(rival, target) { rival[@orders.size].sum() <= result }
   }
 
-  var trial = copy @allocation
-  plays = trial.add(reach_of(target, @supplies), Int.max_value())
-
-  spec targets = targets_of(@orders) + [target]
-  prove stands_for(trial, @supplies, targets)
-  prove @admits_newcomer(trial.grid(), target) and trial.grid()[@orders.size].sum() == plays by {
-    own_grid_is_allowed(trial)
-  }
-
-  prove every rival: List<List<Count>> {
-    if @admits_newcomer(rival, target) { rival[@orders.size].sum() <= plays }
-  } by {
-    no_order_exceeds_forecast(rival, @supplies, targets, @orders.size)
-    latest_order_has_its_most(trial, @supplies, targets, @orders.size, rival)
-  }
-
-  plays
+  var trial = copy @ledger, reaches = Reaches()
+  demand = Demand { target, plays: Int.max_value() }
+  trial.book(demand.legs(@supplies, edit reaches), demand.plays)
 }
 
-// The rival has one more order, for `target`, and gives every signed one as much as this plan does.
+// The rival has one more order, for `target`, and costs every signed one nothing.
 spec fn Plan.admits_newcomer(self, rival: [List<Count>], target: Target) -> Bool {
-  is_possible(rival, @supplies, targets_of(@orders) + [target])
-    and every order, plays in @planned { rival[order].sum() >= plays }
+  is_possible(rival, @supplies, @demands + [Demand { target, plays: Int.max_value() }])
+    and every order, demand in @demands {
+      costs_nothing(rival[order], demand, @ledger.bookings[order], @supplies)
+    }
 }

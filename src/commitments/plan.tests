@@ -1,5 +1,7 @@
 import ./forecast { Downloads, Episode }
+import ./pacing { Leeway }
 import ./samples { slice_of, weeks_from }
+import ./weeks { Weeks }
 
 const anyone = Target {}
 const britain = Target { countries: ["GB"] }
@@ -226,4 +228,33 @@ test "what's sellable can be signed at any priority, and nobody gains or loses b
   newcomer = signed_order("3", priority, plan.sellable(target), target)
   signed = Plan(forecast_of(supply.map(plays => Count(plays))), [newcomer] + plan.orders)
   expect signed.listed_totals() == plan.listed_totals() + [Int(newcomer.plays)]
+}
+
+fn paced_order(id: Str, priority: Int, plays: Count, target: Target, leeway: Leeway = 0) -> Order {
+  Order { ..signed_order(id, priority, plays, target), pacing: Pacing { leeway } }
+}
+
+const two_weeks = Target { weeks: weeks_from(1, 2) }
+
+test "a paced order moves aside within a week, and stays one order in the plan" {
+  orders = [paced_order("paced", 1, 20, two_weeks), signed_order("narrow", 2, 30, britain)]
+  plan = Plan(forecast_of([10, 50, 15]), orders)
+  expect plan.missing() == "narrow:15"
+  expect plan.deliveries().map(delivery => delivery.shares) == [
+    [Share { order: 1, plays: 10 }],
+    [Share { order: 0, plays: 10 }],
+    [Share { order: 0, plays: 10 }, Share { order: 1, plays: 5 }],
+  ]
+}
+
+test "the largest order can catch up with the largest leeway" {
+  most = Int.max_value()
+  plan = Plan(forecast_of([0, 1, most - 1]), [paced_order("a", 1, most, two_weeks, 1000)])
+  expect plan.planned == [most] and plan.sellable(anyone) == 0
+}
+
+test "a paced order needs from 1 to 104 weeks, even if it wants no plays" {
+  target = Target { weeks: Weeks.read(each("", "2027-W01..2029-W01")) }
+  orders = [signed_order("a", 1, 1, target), paced_order("b", 2, each(0, 9), target)]
+  expect Plan(forecast_of([100]), orders) fails UnpaceableOrder { id: "b" }
 }

@@ -1,62 +1,79 @@
 // The terms that a plan's claims are stated in. A rival is any way at all to deliver the orders, in
 // which an order gets `rival[order][slice]` plays of a slice.
-import ./allocation { Allocation, Reach, is_well_formed, stuck_order_gains_only_from_others }
-import ./audience { Count, Target }
+import ./audience { Count }
+import ./demand { Demand }
 import ./forecast { Supply }
+import ./ledger { Booking }
+import ./weeks { Week }
 
-// The rival keeps every order within its target, and every slice within its forecast.
-pub spec fn is_possible(rival: [List<Count>], supplies: [Supply], targets: [Target]) -> Bool {
-  rival.size == targets.size
-    and (every row in rival { row.size == supplies.size })
-    and (every order, row in rival {
-      every slice, plays in row { plays == 0 or targets[order].includes(supplies[slice].slice) }
-    })
+pub spec fn plays_in(week: Week, row: [Count], supplies: [Supply]) -> Int {
+  range_list(0, row.size)
+    .sum(slice => if supplies.get(slice)?.slice.week == week { row.get(slice) else 0 } else { 0 })
+}
+
+// The row keeps an order within its target, and under each week's ceiling.
+pub spec fn is_allowed(row: [Count], demand: Demand, supplies: [Supply]) -> Bool {
+  row.size == supplies.size
+    and (every slice, plays in row { plays == 0 or demand.target.includes(supplies[slice].slice) })
+    and every quota in demand.quotas { plays_in(quota.week, row, supplies) <= quota.ceiling }
+}
+
+// Every order's row is allowed, and every slice stays within its forecast.
+pub spec fn is_possible(rival: [List<Count>], supplies: [Supply], demands: [Demand]) -> Bool {
+  rival.size == demands.size
+    and (every order, row in rival { is_allowed(row, demands[order], supplies) })
     and every slice, supply in supplies { rival.sum(row => row.get(slice) else 0) <= supply.plays }
 }
 
-pub spec fn is_reach_of(reach: Reach, target: Target, supplies: [Supply]) -> Bool {
-  is_well_formed(reach, supplies.size)
-    and every slice, supply in supplies { reach.has(slice) == target.includes(supply.slice) }
-}
-
-// The allocation's numbers stand for these slices, and for as many of the targets as it has orders.
-pub spec fn stands_for(allocation: Allocation, supplies: [Supply], targets: [Target]) -> Bool {
-  allocation.stocks.size == supplies.size
-    and allocation.reaches.size <= targets.size
-    and (every slice, stock in allocation.stocks { stock.capacity == supplies[slice].plays })
-    and every order, reach in allocation.reaches { is_reach_of(reach, targets[order], supplies) }
-}
-
-// If the latest order is stuck, a rival that gives it more gives an earlier one less.
-pub proof fn latest_order_has_its_most(
-  allocation: Allocation,
+// The row costs an order none of its total, and none of its plays toward a goal.
+pub spec fn costs_nothing(
+  row: [Count],
+  demand: Demand,
+  booking: Booking,
   supplies: [Supply],
-  targets: [Target],
-  latest: Size,
-  rival: [List<Count>],
-) {
-  require stands_for(allocation, supplies, targets)
-  require latest + 1 == allocation.reaches.size
-  claim if allocation.is_stuck[latest]
-      and is_possible(rival, supplies, targets)
-      and rival[latest].sum() > allocation.total(latest) {
-    any earlier in 0..latest { rival[earlier].sum() < allocation.total(earlier) }
+) -> Bool {
+  row.sum() >= booking.total and every at, quota in demand.quotas {
+    plays_in(quota.week, row, supplies) >= booking.kept_in(at)
   }
+}
 
-  if allocation.is_stuck[latest]
-      and is_possible(rival, supplies, targets)
-      and every earlier in 0..latest { rival[earlier].sum() >= allocation.total(earlier) } {
-    // Leaving out the later orders keeps a rival possible.
-    stuck_order_gains_only_from_others(allocation, latest, rival[..latest + 1])
+// The row gives more to an order that's short, or to a week that's behind without taking from the
+// order's earlier goals.
+pub spec fn helps(row: [Count], demand: Demand, booking: Booking, supplies: [Supply]) -> Bool {
+  (booking.total < demand.plays and row.sum() > booking.total) or any at, quota in demand.quotas {
+    booking.kept_in(at) < quota.goal
+      and plays_in(quota.week, row, supplies) > booking.kept_in(at)
+      and every earlier in 0..at {
+        plays_in(demand.quotas[earlier].week, row, supplies) >= booking.kept_in(earlier)
+      }
+  }
+}
+
+// Any rival that helps the order costs one that was served before it.
+pub spec fn is_fairly_served(
+  order: Size,
+  supplies: [Supply],
+  demands: [Demand],
+  bookings: [Booking],
+) -> Bool {
+  require order < bookings.size <= demands.size
+
+  every rival: List<List<Count>> {
+    if is_possible(rival, supplies, demands)
+        and helps(rival[order], demands[order], bookings[order], supplies) {
+      any other in 0..order {
+        not costs_nothing(rival[other], demands[other], bookings[other], supplies)
+      }
+    }
   }
 }
 
 pub proof fn no_order_exceeds_forecast(
   rival: [List<Count>],
   supplies: [Supply],
-  targets: [Target],
+  demands: [Demand],
   order: Size,
 ) {
-  require is_possible(rival, supplies, targets), order < rival.size
+  require is_possible(rival, supplies, demands), order < rival.size
   claim rival[order].sum() <= supplies.sum(supply => supply.plays)
 }

@@ -14,6 +14,11 @@ pub fn Stock.new(capacity: Count) -> Stock { Stock { capacity, spare: capacity, 
 
 pub fn Stock.plays_of(self, order: Size) -> Count { @held.get(order) else 0 }
 
+// The plays of all the holders that belong to one owner.
+pub spec fn Stock.plays_owned(self, owner: Int, owners: [Size]) -> Count {
+  @held.entry_list().sum(entry => if owners.get(entry.key) == owner { entry.value } else { 0 })
+}
+
 pub fn Stock.assign(edit self, order: Size, plays: Count) {
   proved require plays <= @spare
   claim @capacity == old @capacity and @spare == old @spare - plays

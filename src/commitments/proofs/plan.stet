@@ -6,11 +6,15 @@ part of plan
 proof fn next_order_gets_no_less(one: Plan, other: Plan, next: Size) {
   require one.supplies == other.supplies, next < one.orders.size, next < other.orders.size
   require every at in 0..=next { one.orders[at] == other.orders[at] }
-  require every at in 0..next { one.planned[at] == other.planned[at] }
-  claim one.planned[next] >= other.planned[next]
+  require every at in 0..next { one.keeps_the_same(at, other) }
+  claim not helps(
+    other.ledger.row(next),
+    one.demands[next],
+    one.ledger.bookings[next],
+    one.supplies,
+  )
 
-  grid = other.allocation.grid()
-  own_grid_is_allowed(other.allocation)
+  grid = other.ledger.grid()
   nothing = one.supplies.map(_ => Count(0))
   padding = range_list(next + 1, one.orders.size).map(_ => nothing)
   rival = grid[..next + 1] + padding
@@ -21,6 +25,5 @@ proof fn next_order_gets_no_less(one: Plan, other: Plan, next: Size) {
       <= grid.sum(row => row.get(slice) else 0)
   }
 
-  prove is_possible(rival, one.supplies, targets_of(one.orders))
-  prove every at in 0..=next { rival[at].sum() == other.planned[at] }
+  prove is_possible(rival, one.supplies, one.demands)
 }
