@@ -35,6 +35,7 @@ claim before Forecast.new(_, downloads) {
 type Command =
   | plan(folder: cli.File)                // list the plays that each order gets in each slice
   | shortfalls(folder: cli.File)          // list the orders that can't be delivered in full
+  | pacing(folder: cli.File)              // list each week of each paced order, against its goal
   | sellable(folder: cli.File, Audience)  // count the plays that can still be sold to an audience
 
 data Audience {
@@ -88,6 +89,7 @@ fn answer(command: Command) -> Text {
   match command {
     :plan(folder) => reports.deliveries(read_plan(folder))
     :shortfalls(folder) => reports.shortfalls(read_plan(folder))
+    :pacing(folder) => reports.pacing(read_plan(folder))
     :sellable(folder, audience) => {
       target = audience.target()
       "{read_plan(folder, target).sellable(target)}\n"

@@ -352,3 +352,163 @@ test "a week is reported with the first target that gives it, in either form" wi
       == warned("0\n", [`show "X"`, `country "UK"`, "week 2027-W09", `show "Y"`])
   })
 }
+
+// Rows of a forecast, as country, week and downloads. Each download is one play.
+const flat: List<Text> = ["US,2027-W01,100", "US,2027-W02,100", "US,2027-W03,100"]
+const thin: List<Text> = ["US,2027-W01,200", "US,2027-W02,40", "US,2027-W03,200"]
+
+fn with_forecast(rows: [Text], scene: fn()) {
+  with_example(() => {
+    write_file("in/episodes.csv", "show,episode,breaks\nS,1,1\n")
+    lines = rows.map(row => "S,1,{row}\n").join("")
+    write_file("in/forecast.csv", "show,episode,country,week,downloads\n{lines}")
+    sign([])
+    scene()
+  })
+}
+
+// Each row is an order of Acme's, as id, priority, plays, countries, weeks and pacing.
+fn sign(rows: [Text]) {
+  header = "advertiser,shows,order,priority,plays,countries,weeks,pacing\n"
+  write_file("in/orders.csv", header + rows.map(row => "Acme,,{row}\n").join(""))
+}
+
+// The rows of a report that came with no warning.
+fn report(command: Str) -> List<Text> {
+  answer = run_command("{command} in")
+  expect answer.exit_code == 0 and answer.stderr == ""
+  answer.stdout.lines()[1..].map(line => copy line)
+}
+
+// An order's rows in the plan, as in "W01:100 W03:40".
+fn weekly(order: Str) -> Text {
+  report("plan")
+    .filter_map(row => {
+      cells = row.split(',').list()
+      if cells[3] == order { "{cells[0].last_bytes(3)}:{cells[4]}" } else { none }
+    })
+    .join(" ")
+}
+
+test "a paced order is spread over its weeks, across a long year's end" with scenarios {
+  with_forecast(["US,2026-W52,100", "US,2026-W53,100", "US,2027-W01,100"], () => {
+    for pacing in ["even", "even+50%"] {
+      sign(["a,1,200,,2026-W52..2027-W01,{pacing}"])
+      expect weekly("a") == "W52:67 W53:67 W01:66"
+    }
+
+    sign(["a,1,200,,2026-W52..2027-W01,"])
+    expect weekly("a") == "W52:100 W53:100"
+    expect run_command("pacing in") == CommandResult { stdout: "order,week,goal,planned,behind\n" }
+
+    sign(["a,1,2,,2026-W52..2027-W01,even"])
+    expect report("pacing") == ["a,2026-W52,1,1,0", "a,2026-W53,1,1,0", "a,2027-W01,0,0,0"]
+  })
+}
+
+test "a thin week is made up as far as the leeway allows" with scenarios {
+  with_forecast(thin, () => {
+    sign(["a,1,300,,2027-W01..2027-W03,even"])
+    expect weekly("a") == "W01:100 W02:40 W03:100"
+    expect report("shortfalls") == ["a,Acme,300,240,60"]
+
+    sign(["a,1,300,,2027-W01..2027-W03,even+50%"])
+    expect report("shortfalls").is_empty()
+    expect report("pacing")
+      == ["a,2027-W01,100,150,0", "a,2027-W02,100,40,60", "a,2027-W03,100,110,0"]
+
+    sign(["a,1,301,,2027-W01..2027-W03,even+25%"])
+    expect weekly("a") == "W01:126 W02:40 W03:125"
+  })
+}
+
+test "a week with no forecast still has a goal, and gets no warning" with scenarios {
+  with_forecast([thin[0], thin[2]], () => {
+    sign(["a,1,300,,2027-W01..2027-W03,even"])
+    expect weekly("a") == "W01:100 W03:100"
+    expect report("pacing")[1] == "a,2027-W02,100,0,100"
+  })
+}
+
+test "a paced order moves an unpaced one aside, for its earliest goal first" with scenarios {
+  with_forecast(flat, () => {
+    sign(["b,1,180,,,", "p,2,120,,2027-W01..2027-W02,even"])
+    expect weekly("p") == "W01:60 W02:60" and weekly("b") == "W01:40 W02:40 W03:100"
+
+    sign(["b,1,230,,,", "p,2,120,,2027-W01..2027-W02,even"])
+    expect weekly("p") == "W01:60 W02:10" and weekly("b") == "W01:40 W02:90 W03:100"
+  })
+}
+
+test "a paced order never drops below a goal for a later one" with scenarios {
+  with_forecast(flat, () => {
+    sign(["p,1,100,,2027-W01..2027-W02,even+100%"])
+    expect run_command("sellable in --weeks 2027-W01") == CommandResult { stdout: "50\n" }
+
+    sign(["p,1,100,,2027-W01..2027-W02,even+100%", "n,2,80,,2027-W01,"])
+    expect weekly("n") == "W01:50" and weekly("p") == "W01:50 W02:50"
+
+    sign(["p,2,100,,2027-W01..2027-W02,even+100%", "n,1,80,,2027-W01,"])
+    expect weekly("n") == "W01:80" and weekly("p") == "W01:20 W02:80"
+    expect report("shortfalls").is_empty()
+  })
+}
+
+test "catch-up plays move between weeks, and that room is sellable" with scenarios {
+  with_forecast(thin, () => {
+    sign(["a,1,300,,2027-W01..2027-W03,even+50%"])
+    expect run_command("sellable in --weeks 2027-W01") == CommandResult { stdout: "90\n" }
+
+    sign(["a,1,300,,2027-W01..2027-W03,even+50%", "n,2,100,,2027-W01,"])
+    expect weekly("n") == "W01:90" and weekly("a") == "W01:110 W02:40 W03:150"
+  })
+}
+
+test "a paced order moves between countries within each week" with scenarios {
+  with_forecast([flat[0], flat[1], "GB,2027-W01,100", "GB,2027-W02,100"], () => {
+    sign(["p,1,200,,2027-W01..2027-W02,even", "g,2,200,GB,,"])
+    expect report("shortfalls").is_empty()
+    expect report("plan") == [
+      "2027-W01,S,GB,g,100",
+      "2027-W01,S,US,p,100",
+      "2027-W02,S,GB,g,100",
+      "2027-W02,S,US,p,100",
+    ]
+  })
+}
+
+test "pacing comes in the order of serving, with plan's warnings and no formula" with scenarios {
+  with_forecast(flat, () => {
+    sign(["low,2,5,,2027-W01,even", "z,1,6,FR,2027-W02,even", "u,1,7,,,", "=a,1,8,,2027-W01,even"])
+    expected = """
+      order,week,goal,planned,behind
+      z,2027-W02,6,0,6
+      "'=a","2027-W01","8","8","0"
+      low,2027-W01,5,5,0
+
+      """
+    warning = "commitments: warning: there's no forecast for the country \"FR\"\n"
+    expect run_command("pacing in") == CommandResult { stdout: expected, stderr: warning }
+  })
+}
+
+test "every command refuses bad pacing, and a flight of no weeks or too many" with scenarios {
+  command = each("plan in", "shortfalls in", "pacing in", "sellable in")
+  with_forecast(flat, () => {
+    for pacing in ["evenly", "even+25", "even+2.5%", "even+-5%", "even+1001%"] {
+      sign(["a,1,9,,2027-W01,{pacing}"])
+      expect run_command(command) == refused(
+        "in/orders.csv: pacing: must be empty, even, or even with a whole leeway from 0% to 1000%, "
+          + "such as even+25%, on line 2"
+      )
+    }
+
+    for weeks in ["", "2027-W01..2029-W01"] {
+      sign(["a,1,9,,{weeks},even"])
+      expect run_command(command) == refused(`order "a" is paced, so it needs from 1 to 104 weeks`)
+    }
+
+    sign(["a,1,9,,2027-W01..2028-W52,even"])
+    expect run_command(command).exit_code == 0
+  })
+}

@@ -31,6 +31,18 @@ pub fn shortfalls(plan: Plan) -> Text {
   sheet.take_text()
 }
 
+pub fn pacing(plan: Plan) -> Text {
+  var sheet = new_sheet(["order", "week", "goal", "planned", "behind"])
+  for position, paces in plan.paces() {
+    order = plan.orders[position]
+    for pace in paces {
+      sheet.write_row([order.id, "{pace.week}", "{pace.goal}", "{pace.planned}", "{pace.behind}"])
+    }
+  }
+
+  sheet.take_text()
+}
+
 // Names come from advertisers, so a spreadsheet mustn't run one as a formula.
 fn new_sheet(header: [Text]) -> csv.Writer {
   var sheet = csv.Writer.for_people(',', line_ending: :lf)

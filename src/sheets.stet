@@ -2,6 +2,7 @@
 import csv
 import ./commitments/audience { Count, Slice, Target }
 import ./commitments/forecast { Downloads, Episode }
+import ./commitments/pacing { Pacing }
 import ./commitments/plan { Order }
 import ./commitments/weeks { Week, Weeks }
 import ./names { Label, Listable, Name, NameList }
@@ -18,6 +19,7 @@ data OrderRow {
   shows: NameList?,
   countries: NameList?,
   weeks: Weeks?,
+  pacing: Pacing?,
 }
 
 EpisodeRow is csv.Csv
@@ -62,10 +64,11 @@ pub fn read_orders(text: Str) -> List<Order> {
       countries: row.countries?.names else [],
       weeks: row.weeks,
     },
+    pacing: row.pacing,
   })
 }
 
-const record_options = csv.RecordOptions { trim_cells: true }
+const record_options = csv.RecordOptions { allow_missing: ["pacing"], trim_cells: true }
 
 fn rows<Row: csv.Csv + Owned>(text: Str) -> List<Row> { csv.decode<Row>(text, ',', record_options) }
 

@@ -192,6 +192,12 @@ pub fn Plan.deliveries(self) -> List<Delivery> {
     result.sum(delivery => plays_for(order, delivery.shares)) == plays
   }
 
+  claim every order in 0..@orders.size {
+    every week: Week {
+      delivered_in(week, order, result) == plays_in(week, @ledger.row(order), @supplies)
+    }
+  }
+
   // No paced order gets more in a week than its ceiling.
   claim every order, demand in @demands {
     every quota in demand.quotas { delivered_in(quota.week, order, result) <= quota.ceiling }
@@ -263,6 +269,46 @@ pub fn Plan.shortfalls(self) -> List<Shortfall> {
   }
 
   shortfalls
+}
+
+// How one week of a paced order stands. `behind` is what it lacks of its goal.
+pub data Pace { week: Week, goal: Count, planned: Count, behind: Count }
+
+// For each of `orders`, every week of its flight. An unpaced order has none.
+pub fn Plan.paces(self) -> List<List<Pace>> {
+  claim terminates
+  claim never panics
+  claim result.size == @orders.size
+  claim every order, paces in result {
+    paces.size == @demands[order].quotas.size
+      and every at, pace in paces { @is_true_pace(pace, order, at) }
+  }
+
+  List.filled_by(@orders.size, order => {
+    List.filled_by(@demands[order].quotas.size, at => @pace(order, at))
+  })
+}
+
+fn Plan.pace(self, order: Size, at: Size) -> Pace {
+  proved require order < @orders.size and at < @demands[order].quotas.size
+  claim never panics
+  claim @is_true_pace(result, order, at)
+
+  quota = @demands[order].quotas[at]
+  planned = @ledger.plays_in_leg(order, at)
+  Pace { week: quota.week, goal: quota.goal, planned, behind: max(quota.goal - planned, 0) }
+}
+
+// It agrees with the deliveries, and what isn't behind is what the order keeps toward that goal.
+spec fn Plan.is_true_pace(self, pace: Pace, order: Size, at: Size) -> Bool {
+  require order < @orders.size and at < @demands[order].quotas.size
+
+  quota = @demands[order].quotas[at]
+  pace.week == quota.week
+    and pace.goal == quota.goal
+    and pace.planned == plays_in(quota.week, @ledger.row(order), @supplies)
+    and pace.behind == max(pace.goal - pace.planned, 0)
+    and pace.goal - pace.behind == @ledger.bookings[order].kept_in(at)
 }
 
 // The most plays that a new order for `target` could get at no signed order's cost.
