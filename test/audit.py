@@ -1,13 +1,16 @@
 """Runs the built program, $PROGRAM, on a network in the current folder, and audits its answers."""
 import csv
 import itertools
+import math
 import os
 import subprocess
 from collections import Counter, defaultdict, namedtuple
 
 # `breaks` is by episode, for every show, and `downloads` holds the rows of forecast.csv.
 Network = namedtuple("Network", "shows countries breaks downloads orders")
-Order = namedtuple("Order", "id priority plays shows countries weeks")
+
+# An unpaced order's `leeway` is None.
+Order = namedtuple("Order", "id priority plays shows countries weeks leeway", defaults=[None])
 
 
 def write(name, header, rows):
@@ -19,9 +22,9 @@ def save(network):
     write("episodes.csv", "show episode breaks",
           [(show, *episode) for show in network.shows for episode in network.breaks.items()])
     write("forecast.csv", "show episode country week downloads", network.downloads)
-    write("orders.csv", "order advertiser priority plays shows countries weeks", [
+    write("orders.csv", "order advertiser priority plays shows countries weeks pacing", [
         (o.id, "A", o.priority, o.plays, ";".join(o.shows), ";".join(o.countries),
-         f"{o.weeks[0]}..{o.weeks[-1]}")
+         f"{o.weeks[0]}..{o.weeks[-1]}", "" if o.leeway is None else f"even+{o.leeway}%")
         for o in network.orders
     ])
 
@@ -34,16 +37,25 @@ def rows_of(report):
     return csv.DictReader(report.splitlines())
 
 
-def slices_of(order, network):
+def slices_of(order, weeks, network):
     return itertools.product(
-        order.weeks, order.shows or network.shows, order.countries or network.countries)
+        weeks, order.shows or network.shows, order.countries or network.countries)
+
+
+def quota(order, week):
+    """The goal and the ceiling of a week. An unpaced order is free to have any number in it."""
+    if order.leeway is None:
+        return 0, math.inf
+    goal = len(range(order.weeks.index(week), order.plays, len(order.weeks)))
+    return goal, goal * (100 + order.leeway) // 100
 
 
 def audit(network, plan):
     """Checks a printed plan. Returns each short order's missing plays, and all the spare plays."""
     orders = {order.id: order for order in network.orders}
     rank = {order.id: (order.priority, at) for at, order in enumerate(network.orders)}
-    spare, planned, holders, latest = Counter(), Counter(), defaultdict(list), {}
+    spare, planned, weekly = Counter(), Counter(), Counter()
+    holders, latest = defaultdict(list), {}
     for show, episode, country, week, count in network.downloads:
         spare[week, show, country] += count * network.breaks[episode]
 
@@ -58,30 +70,64 @@ def audit(network, plan):
         previous = key, rank[order.id]
         spare[key] -= plays
         planned[order.id] += plays
+        weekly[order.id, week] += plays
+        assert weekly[order.id, week] <= quota(order, week)[1], f"{row} is over its ceiling"
         holders[key].append(order)
-        latest[order.id] = key
+        latest[order.id, week] = key
 
     assert min(spare.values()) >= 0, "a slice is assigned more than its forecast"
     missing = {o.id: o.plays - planned[o.id] for o in network.orders if planned[o.id] != o.plays}
     assert missing and min(missing.values()) > 0
 
-    for name, last in latest.items():
-        for key in slices_of(orders[name], network):
-            assert key >= last or spare[key] == 0, f"{name} passed over a spare play in {key}"
+    def is_over_goal(order, week):
+        return weekly[order.id, week] > quota(order, week)[0]
 
-    # A short order could be helped if a chain of moves led to a spare play, or to a play of an
-    # order that ranks below it. What's ruled out for one order is ruled out for those below it, so
-    # `seen` is kept.
+    def weeks_with_room(order):
+        return [week for week in order.weeks if weekly[order.id, week] < quota(order, week)[1]]
+
+    def other_places(order, week):
+        """The weeks that one of the order's plays in this week may move to."""
+        return {week, *(weeks_with_room(order) if is_over_goal(order, week) else [])}
+
+    first_spare = {
+        (o.id, week): min((key for key in slices_of(o, [week], network) if spare[key]), default=None)
+        for o in network.orders for week in o.weeks
+    }
+    for (name, week), last in latest.items():
+        for other in other_places(orders[name], week):
+            key = first_spare[name, other]
+            assert key is None or key >= last, f"{name} passed over a spare play in {key}"
+
+    # A short order or a week that's behind could be helped if a chain of moves led to a spare play,
+    # or to one that was won later: by an order that ranks below it, or for a later goal of its own
+    # or its catching up. What's ruled out for one need is ruled out for later ones, so `seen` is
+    # kept.
     seen = set()
-    for short in sorted(missing, key=rank.get):
-        waiting = [orders[short]]
+
+    def rule_out_help(needy, weeks, is_goal):
+        waiting = [(needy, week) for week in weeks]
         while waiting:
-            order = waiting.pop()
-            assert rank[order.id] <= rank[short], f"{order.id} should give way to {short}"
-            if order.id not in seen:
-                seen.add(order.id)
-                for key in slices_of(order, network):
-                    assert spare[key] == 0, f"a spare play in {key} could help {short}"
-                    waiting.extend(holders[key])
+            order, week = waiting.pop()
+            if (order.id, week) in seen:
+                continue
+            seen.add((order.id, week))
+            for key in slices_of(order, [week], network):
+                if key in seen:
+                    continue
+                seen.add(key)
+                assert spare[key] == 0, f"a spare play in {key} could help {needy.id}"
+                for holder in holders[key]:
+                    problem = f"{holder.id} should give way to {needy.id} in {key}"
+                    assert rank[holder.id] <= rank[needy.id], problem
+                    if is_goal and holder is needy:
+                        assert week <= weeks[0] and not is_over_goal(holder, week), problem
+                    waiting.extend((holder, other) for other in other_places(holder, week))
+
+    for order in sorted(network.orders, key=lambda order: rank[order.id]):
+        for week in order.weeks:
+            if weekly[order.id, week] < quota(order, week)[0]:
+                rule_out_help(order, [week], is_goal=True)
+        if order.id in missing:
+            rule_out_help(order, weeks_with_room(order), is_goal=False)
 
     return missing, sum(spare.values())

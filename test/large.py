@@ -2,8 +2,9 @@
 """Plans a large, oversold network with the built program, and audits what it prints."""
 import itertools
 import random
+from collections import Counter
 
-from audit import Network, Order, audit, rows_of, run, save
+from audit import Network, Order, audit, quota, rows_of, run, save
 
 SHOWS = [f"Show {n}" for n in range(100)]
 COUNTRIES = [f"C{n}" for n in range(20)]
@@ -42,3 +43,27 @@ assert 0 < sellable < spare
 network.orders.append(Order("newcomer", 5, sellable + 1, ["Show 0"], [], WEEKS[:4]))
 save(network)
 assert audit(network, run("plan")) == ({**missing, "newcomer": 1}, spare - sellable)
+
+# The same network, with most of its orders paced.
+network.orders[:] = [
+    order._replace(leeway=rng.choice([None, 0, 25, 25, 1000])) for order in network.orders[:-1]
+]
+save(network)
+plan = run("plan")
+missing, spare = audit(network, plan)
+assert missing == {row["order"]: int(row["missing"]) for row in rows_of(run("shortfalls"))}
+assert int(run("sellable")) == spare > 0
+
+weekly = Counter()
+for row in rows_of(plan):
+    weekly[row["order"], row["week"]] += int(row["plays"])
+
+paces = [
+    (order.id, week, quota(order, week)[0], weekly[order.id, week])
+    for order in sorted(network.orders, key=lambda order: order.priority)
+    for week in order.weeks if order.leeway is not None
+]
+assert any(planned > goal for _, _, goal, planned in paces), "nobody had to catch up"
+assert run("pacing").splitlines()[1:] == [
+    f"{name},{week},{goal},{planned},{max(goal - planned, 0)}" for name, week, goal, planned in paces
+]
