@@ -2,9 +2,10 @@
 import cli
 import io
 import system
-import ./commitments/audience { Target }
+import ./commitments/audience { Count, Target }
 import ./commitments/forecast { Forecast }
-import ./commitments/plan { Plan }
+import ./commitments/pacing { flight_of }
+import ./commitments/plan { Plan, UnpaceableTarget }
 import ./commitments/weeks { Weeks }
 import ./names { Listable, are_alike }
 import ./reports
@@ -42,6 +43,7 @@ data Audience {
   shows: List<Listable>,      // only this show, or any of several
   countries: List<Listable>,  // only this country, or any of several
   weeks: Weeks?,              // only these weeks, as in 2027-W03 or 2027-W03..2027-W06
+  even: Bool,                 // only what can be paced evenly over --weeks
 }
 
 Command is cli.Cli
@@ -91,10 +93,22 @@ fn answer(command: Command) -> Text {
     :shortfalls(folder) => reports.shortfalls(read_plan(folder))
     :pacing(folder) => reports.pacing(read_plan(folder))
     :sellable(folder, audience) => {
-      target = audience.target()
-      "{read_plan(folder, target).sellable(target)}\n"
+      plays = count_sellable(folder, audience) catch UnpaceableTarget(e) {
+        fail BadInput { message: "--weeks: {e}" }
+      }
+
+      "{plays}\n"
     }
   }
+}
+
+fn count_sellable(folder: cli.File, audience: Audience) -> Count {
+  target = audience.target()
+  if not audience.even { return read_plan(folder, target).sellable(target) }
+
+  // The plan would refuse this too, but can take minutes to make.
+  if flight_of(target.weeks) is none { fail UnpaceableTarget {} }
+  read_plan(folder, target).sellable_evenly(target)
 }
 
 fn main() -> u8 {

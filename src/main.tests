@@ -512,3 +512,32 @@ test "every command refuses bad pacing, and a flight of no weeks or too many" wi
     expect run_command(command).exit_code == 0
   })
 }
+
+test "what's sellable evenly is limited by the thinnest week" with scenarios {
+  with_forecast(thin, () => {
+    command = "sellable in --weeks 2027-W01..2027-W03"
+    expect run_command(command) == CommandResult { stdout: "440\n" }
+    expect run_command("{command} --even") == CommandResult { stdout: "121\n" }
+  })
+}
+
+test "weeks that are sold evenly share the room that other orders can make" with scenarios {
+  weeks = each("2027-W01", "2027-W02", "2027-W01..2027-W02")
+  with_forecast(flat, () => {
+    sign(["b,1,230,,,"])
+    expect run_command("sellable in --even --weeks {weeks}") == CommandResult { stdout: "70\n" }
+  })
+}
+
+test "sellable --even needs from 1 to 104 weeks" with scenarios {
+  with_forecast(flat, () => {
+    for options in ["--even", "--even --weeks 2027-W01..2029-W01"] {
+      expect run_command("sellable in {options}")
+        == refused("--weeks: an even order needs from 1 to 104 weeks")
+    }
+
+    // A fourth play would be the goal of a week with no forecast.
+    expect run_command("sellable in --even --weeks 2027-W01..2028-W52")
+      == CommandResult { stdout: "3\n" }
+  })
+}

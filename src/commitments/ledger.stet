@@ -85,3 +85,17 @@ pub fn Ledger.plays_in_leg(self, order: Size, leg: Size) -> Count {
   catch_up_line = booking.first_line + booking.legs.size
   booking.kept[leg] + @allocation.stocks[first_reserve + leg].plays_of(catch_up_line)
 }
+
+// The positions of an order's legs that no more room can be made for, and what they got between
+// them toward their goals.
+pub fn Ledger.bottleneck(self, order: Size) -> (List<Size>, Count) {
+  booking = @bookings[order]
+  var legs = List<Size>(), plays: Count = 0
+  for at, kept in booking.kept {
+    if not @allocation.is_stuck[booking.first_line + at] { continue }
+    legs.push(at)
+    plays += kept
+  }
+
+  (legs, plays)
+}

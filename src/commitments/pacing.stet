@@ -74,3 +74,10 @@ pub fn Pacing.quotas(self, plays: Count, flight: [Week]) -> List<Quota> {
     Quota { week: flight[at], goal, ceiling: Count(ceiling) }
   })
 }
+
+// The largest order whose goals at these rising `positions` in its flight add up to at most
+// `limit`.
+pub fn largest_even_order(week_count: Size, positions: [Size], limit: Count) -> i128 {
+  // Plays are dealt to the weeks in rounds, until the next would go over the limit.
+  i128(limit / positions.size) * week_count + positions[limit % positions.size]
+}

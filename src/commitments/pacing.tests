@@ -61,3 +61,9 @@ test "the largest order can have the largest leeway" {
   expect over_three_weeks(most, 1000) == [(most / 3 + 1, most), (most / 3, most), (most / 3, most)]
   expect over_three_weeks(most, 100)[1] == (most / 3, most / 3 * 2)
 }
+
+test "the largest even order stops just before the play that would go over a limit" {
+  expect largest_even_order(3, [1], 40) == 121
+  expect largest_even_order(4, [0, 2], 0) == 0
+  expect largest_even_order(4, [0, 2], 5) == 10
+}

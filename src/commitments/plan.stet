@@ -5,7 +5,7 @@ import ./audience { Count, Slice, Target }
 import ./demand { Demand, Reaches }
 import ./forecast { Forecast, Supply }
 import ./ledger { Ledger }
-import ./pacing { Pacing, flight_of, max_flight_weeks }
+import ./pacing { Pacing, even_share, flight_of, largest_even_order, max_flight_weeks }
 import ./promises {
   costs_nothing, helps, is_fairly_served, is_possible, no_order_exceeds_forecast, plays_in,
 }
@@ -324,9 +324,47 @@ pub fn Plan.sellable(self, target: Target) -> Count {
     if @admits_newcomer(rival, target) { rival[@orders.size].sum() <= result }
   }
 
+  @serve_last(Demand { target, plays: Int.max_value() }).bookings[@orders.size].total
+}
+
+pub data UnpaceableTarget {}
+
+pub UnpaceableTarget is Shown {
+  fn text(self) -> Text { "an even order needs from 1 to {max_flight_weeks} weeks" }
+}
+
+// The largest order for `target`, paced over its weeks with no leeway, that would be filled
+// completely if it were served last.
+pub fn Plan.sellable_evenly(self, target: Target) -> Count {
+  claim terminates
+  claim never panics
+  claim fails == (flight_of(target.weeks) is none)
+  claim if succeeds and flight_of(target.weeks) is some(weeks) {
+    @can_sell_evenly(result, target, weeks) and every plays: Count {
+      if @can_sell_evenly(plays, target, weeks) { plays <= result }
+    }
+  }
+
+  flight = flight_of(target.weeks) else fail UnpaceableTarget {}
+
+  // The weeks compete for the room that other orders can make, so they have to be tried together.
+  // An order that's too large fills some of them, and the next to try is the largest that asks no
+  // more of those than they gave. That takes far fewer tries than halving, and each can be slow.
+  var demand = Demand { target, plays: Int.max_value() }
+  loop {
+    demand.quotas = Pacing {}.quotas(demand.plays, flight)
+    trial = @serve_last(demand)
+    if trial.bookings[@orders.size].total == demand.plays { return demand.plays }
+    (full_weeks, given) = trial.bottleneck(@orders.size)
+    demand.plays = Count(largest_even_order(flight.size, full_weeks, given))
+  }
+}
+
+// A copy of the ledger, with one more order.
+fn Plan.serve_last(self, demand: Demand) -> Ledger {
   var trial = copy @ledger, reaches = Reaches()
-  demand = Demand { target, plays: Int.max_value() }
-  trial.book(demand.legs(@supplies, edit reaches), demand.plays)
+  _ = trial.book(demand.legs(@supplies, edit reaches), demand.plays)
+  trial
 }
 
 // The rival has one more order, for `target`, and costs every signed one nothing.
@@ -335,4 +373,14 @@ spec fn Plan.admits_newcomer(self, rival: [List<Count>], target: Target) -> Bool
     and every order, demand in @demands {
       costs_nothing(rival[order], demand, @ledger.bookings[order], @supplies)
     }
+}
+
+spec fn Plan.can_sell_evenly(self, plays: Count, target: Target, flight: [Week]) -> Bool {
+  any rival: List<List<Count>> {
+    @admits_newcomer(rival, target)
+      and rival[@orders.size].sum() == plays
+      and every at, week in flight {
+        plays_in(week, rival[@orders.size], @supplies) == even_share(plays, flight.size, at)
+      }
+  }
 }

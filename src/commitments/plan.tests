@@ -258,3 +258,9 @@ test "a paced order needs from 1 to 104 weeks, even if it wants no plays" {
   orders = [signed_order("a", 1, 1, target), paced_order("b", 2, each(0, 9), target)]
   expect Plan(forecast_of([100]), orders) fails UnpaceableOrder { id: "b" }
 }
+
+test "all of the largest forecast is sellable evenly, if its odd play comes first" {
+  half = Int.max_value() / 2
+  expect Plan(forecast_of([half, 1, half]), []).sellable_evenly(two_weeks) == Int.max_value()
+  expect Plan(forecast_of([half, 0, half + 1]), []).sellable_evenly(two_weeks) == 2 * half
+}
