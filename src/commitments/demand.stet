@@ -38,12 +38,27 @@ pub spec fn is_reach_of(reach: Reach, target: Target, supplies: [Supply]) -> Boo
     and every slice, supply in supplies { reach.has(slice) == target.includes(supply.slice) }
 }
 
+pub spec fn are_by_week(supplies: [Supply]) -> Bool {
+  every later, supply in supplies {
+    every earlier in 0..later {
+      supplies[earlier].slice.week.serial() <= supply.slice.week.serial()
+    }
+  }
+}
+
 fn reach_of(target: Target, supplies: [Supply]) -> Reach {
+  proved require are_by_week(supplies)
   claim is_reach_of(result, target, supplies)
 
+  var start: Size = 0, end = supplies.size
+  if target.weeks is some(weeks) {
+    start = supplies.partition_point(supply => supply.slice.week < weeks.first)
+    end = supplies.partition_point(supply => supply.slice.week <= weeks.last)
+  }
+
   var reach = List<Size>()
-  for slice, supply in supplies {
-    if target.includes(supply.slice) { reach.push(slice) }
+  for slice in start..end {
+    if target.includes(supplies[slice].slice) { reach.push(slice) }
   }
 
   Frozen.of(reach)
