@@ -7,7 +7,7 @@ part proofs/allocation
 
 import ./audience { Count }
 import ./search { Search }
-import ./stock { Stock, holdings_add_up }
+import ./stock { Stock }
 
 // The slices that an order may use. Orders with the same target can share one list.
 pub type Reach = Frozen<List<Size>>
@@ -48,7 +48,7 @@ spec fn are_stuck(group: [Bool], stocks: [Stock], reaches: [Reach]) -> Bool {
   }
 }
 
-spec fn is_sold_out_to(group: [Bool], stock: Stock) -> Bool {
+pub spec fn is_sold_out_to(group: [Bool], stock: Stock) -> Bool {
   stock.spare == 0 and every holder, _ in stock.held { group.get(holder) == true }
 }
 
@@ -64,6 +64,30 @@ pub spec fn Allocation.has_capacities_of(self, other: Allocation) -> Bool {
 // Plays may have moved, but every order has the same total.
 spec fn Allocation.rearranges(self, before: Allocation) -> Bool {
   @has_capacities_of(before) and every order: Size { @total(order) == before.total(order) }
+}
+
+// No play was freed that wasn't then used.
+pub spec fn Allocation.stays_sold_out(self, before: [Stock]) -> Bool {
+  @stocks.size == before.size and every slice, stock in @stocks {
+    if before[slice].spare == 0 { stock.spare == 0 }
+  }
+}
+
+// Any slice that's no longer sold out is one where `holder` was in the way of `blocked`.
+spec fn Allocation.only_cleared(self, holder: Size, blocked: Size, before: [Stock]) -> Bool {
+  @stocks.size == before.size and blocked < @reaches.size and every slice, stock in @stocks {
+    if before[slice].spare == 0 and stock.spare > 0 {
+      @reaches[blocked].has(slice) and before[slice].plays_of(holder) > 0
+    }
+  }
+}
+
+spec fn spare_in(slices: [Size], stocks: [Stock]) -> Int {
+  slices.sum(slice => stocks.get(slice)?.spare else 0)
+}
+
+spec fn held_in(slices: [Size], stocks: [Stock], holder: Size) -> Int {
+  slices.sum(slice => stocks.get(slice)?.plays_of(holder) else 0)
 }
 
 // The order has the same plays in every slice.
@@ -126,6 +150,10 @@ pub fn Allocation.add(edit self, take reach: Reach, wanted: Count) -> Count {
   claim result == wanted or @is_stuck[old @reaches.size]
   claim every earlier in 0..old @reaches.size { @total(earlier) == (old self).total(earlier) }
   claim @took_earliest_first(old @reaches.size, old @stocks)
+  claim @stays_sold_out(old @stocks)
+  claim every earlier, was_stuck in old @is_stuck {
+    if was_stuck { @is_stuck[earlier] }
+  }
 
   order = @reaches.size
   @reaches.push(reach)
@@ -138,6 +166,10 @@ pub fn Allocation.add(edit self, take reach: Reach, wanted: Count) -> Count {
 
     invariant @took_all_spare(order, old @stocks) or given == wanted
     invariant @took_earliest_first(order, old @stocks)
+    invariant @stays_sold_out(old @stocks)
+    invariant every earlier, was_stuck in old @is_stuck {
+      if was_stuck { @is_stuck[earlier] }
+    }
 
     // Each pass wins at least one play, or finds that the order is stuck.
     decreases wanted - given + if @is_stuck[order] { 0 } else { 1 }
@@ -157,6 +189,19 @@ pub fn Allocation.add(edit self, take reach: Reach, wanted: Count) -> Count {
 // Adds a slice that only `order` reaches so far, and gives it all of that slice's plays.
 pub fn Allocation.add_slice(edit self, order: Size, plays: Count) {
   proved require order < @reaches.size and @total(order) + plays <= Int.max_value()
+  claim @stocks.size == old @stocks.size + 1 and @is_stuck == old @is_stuck
+  claim every slice, stock in old @stocks { identical(@stocks[slice], stock) }
+  claim @stocks[old @stocks.size].capacity == plays and @stocks[old @stocks.size].spare == 0
+  claim @reaches.size == old @reaches.size and every other, reach in old @reaches {
+    every slice: Size {
+      @reaches[other].has(slice)
+        == (reach.has(slice) or (other == order and slice == old @stocks.size))
+    }
+  }
+
+  claim every other: Size {
+    @total(other) == (old self).total(other) + if other == order { plays } else { 0 }
+  }
 
   var stock = Stock(plays)
   stock.assign(order, plays)
@@ -173,6 +218,8 @@ fn Allocation.take_spare(edit self, order: Size, wanted: Count) -> Count {
   claim every other: Size { other == order or @total(other) == (old self).total(other) }
   claim if wanted > 0 and (old self).has_spare(order) { result > 0 }
   claim result == wanted or @took_all_spare(order, old @stocks)
+  claim @stays_sold_out(old @stocks)
+  claim if spare_in(@reaches[order], old @stocks) <= wanted { not @has_spare(order) }
   claim if (old self).total(order) == 0 { @took_earliest_first(order, old @stocks) }
   claim every slice, stock in @stocks {
     stock.plays_of(order) >= (old @stocks)[slice].plays_of(order)
@@ -198,12 +245,19 @@ fn Allocation.take_spare(edit self, order: Size, wanted: Count) -> Count {
 
     invariant if (old self).total(order) == 0 { @took_earliest_first(order, old @stocks) }
 
+    invariant @stays_sold_out(old @stocks)
+    invariant spare_in(@reaches[order], @stocks) + taken == spare_in(@reaches[order], old @stocks)
+    invariant taken == wanted or every done in @reaches[order][..at] { @stocks[done].spare == 0 }
+
     if taken == wanted { break }
     plays = min(wanted - taken, @stocks[slice].spare)
+    spec before = @stocks
     @stocks[slice].assign(order, plays)
+    proof sums_follow_one_slice(@reaches[order], before, @stocks, slice, order)
     taken += plays
   }
 
+  proof spare_adds_up(@reaches[order], @stocks)
   taken
 }
 
@@ -218,6 +272,12 @@ spec fn Allocation.is_chain(self, chain: [Size]) -> Bool {
     and every later, order in chain {
       order < @reaches.size and every earlier in 0..later { chain[earlier] != order }
     }
+}
+
+// No order of the chain could have been left out.
+spec fn Allocation.has_no_shortcut(self, chain: [Size]) -> Bool {
+  (every link in 1..chain.size { not @has_spare(chain[link]) })
+    and every link in 2..chain.size { not @is_in_way(chain[link - 2], chain[link]) }
 }
 
 spec fn Allocation.has_spare(self, order: Size) -> Bool {
@@ -237,6 +297,13 @@ fn Allocation.find_room(self, needy: Size) -> Room {
   claim terminates
   claim never panics
   claim if result is :chain(chain) { @is_chain(chain) and chain.last() == needy }
+  claim if result is :chain(chain) { @has_no_shortcut(chain) }
+  claim if result is :no_room(group) {
+    every order, was_stuck in @is_stuck {
+      if was_stuck { group.get(order) == true }
+    }
+  }
+
   claim if result is :no_room(group) {
     group.size == @reaches.size and are_stuck(group, @stocks, @reaches) and group[needy]
   }
@@ -244,12 +311,24 @@ fn Allocation.find_room(self, needy: Size) -> Room {
   var search = Search(needy, @is_stuck), is_searched = List.filled(@stocks.size, false)
   while search.current() is some(order) {
     invariant search.start() == needy and @has_true_links(search)
+    invariant @has_direct_links(search)
+    invariant every holder: Size, blocked: Size {
+      if search.has_link(holder, blocked) { @is_exhausted(blocked, search.is_met) }
+    }
+
     decreases search.visits_left()
 
     spec visits_left = search.visits_left()
     for at, slice in @reaches[order] {
       invariant search.start() == needy and @has_true_links(search)
       invariant search.visits_left() == visits_left
+      invariant @has_direct_links(search)
+      invariant every holder: Size, blocked: Size {
+        if search.has_link(holder, blocked) {
+          (blocked == order and holder != order) or @is_exhausted(blocked, search.is_met)
+        }
+      }
+
       invariant @has_found_no_room(search, is_searched) and search.current() == order
       invariant every done in @reaches[order][..at] { is_searched.get(done) == true }
 
@@ -259,6 +338,7 @@ fn Allocation.find_room(self, needy: Size) -> Room {
       is_searched[slice] = true
     }
 
+    prove @is_exhausted(order, search.is_met)
     search.advance()
   }
 
@@ -288,16 +368,44 @@ spec fn Allocation.has_true_links(self, search: Search) -> Bool {
   }
 }
 
+// The order has been met, and all of its reach is sold out to others that have.
+spec fn Allocation.is_exhausted(self, order: Size, is_met: [Bool]) -> Bool {
+  is_met.get(order) == true and order < @reaches.size and every slice in @reaches[order] {
+    slice < @stocks.size and is_sold_out_to(is_met, @stocks[slice])
+  }
+}
+
+spec fn Allocation.has_direct_links(self, search: Search) -> Bool {
+  every holder: Size, between: Size, blocked: Size {
+    if search.has_link(holder, between) and search.has_link(between, blocked) {
+      not @is_in_way(holder, blocked)
+    }
+  }
+}
+
 // Moves each order of a chain out of the next one's way, to free up to `needed` plays for the last.
 fn Allocation.make_room(edit self, chain: [Size], needed: Count) {
-  proved require @is_chain(chain) and needed > 0
+  proved require @is_chain(chain) and @has_no_shortcut(chain) and needed > 0
   claim terminates
   claim never panics
   claim @rearranges(old self)
   claim @has_spare(chain[chain.size - 1]) and @leaves_alone(chain[chain.size - 1], old self)
 
+  // All that it frees is for the last order, which can use it all.
+  claim if chain.size == 1 {
+    @stays_sold_out(old @stocks)
+  } else {
+    @only_cleared(chain[chain.size - 2], chain[chain.size - 1], old @stocks)
+      and spare_in(@reaches[chain[chain.size - 1]], @stocks) <= needed
+  }
+
   var plays = needed
   for link in 1..chain.size {
+    invariant 0 < plays <= needed
+    invariant every done in 1..link {
+      plays <= held_in(@reaches[chain[done]], @stocks, chain[done - 1])
+    }
+
     plays = min(plays, @plays_in_way(chain[link - 1], chain[link]))
   }
 
@@ -305,8 +413,17 @@ fn Allocation.make_room(edit self, chain: [Size], needed: Count) {
     // Each move frees a play for the next order, which hasn't moved yet and so is still in the way.
     invariant @has_spare(chain[link - 1])
     invariant every later in link - 1..chain.size { @leaves_alone(chain[later], old self) }
+    invariant if link == 1 {
+      @stays_sold_out(old @stocks)
+    } else {
+      @only_cleared(chain[link - 2], chain[link - 1], old @stocks)
+        and spare_in(@reaches[chain[link - 1]], @stocks) <= plays
+    }
 
+    prove not @has_spare(chain[link])
+    proof same_plays_add_up(@reaches[chain[link]], old @stocks, @stocks, chain[link - 1])
     @move_aside(chain[link - 1], chain[link], plays)
+    prove @only_cleared(chain[link - 1], chain[link], old @stocks)
   }
 }
 
@@ -315,6 +432,7 @@ fn Allocation.plays_in_way(self, holder: Size, blocked: Size) -> Count {
   proved require blocked < @reaches.size
   claim never panics
   claim if @is_in_way(holder, blocked) { result > 0 }
+  claim result == held_in(@reaches[blocked], @stocks, holder)
 
   proof reach_holds_at_most_total(@stocks, @reaches[blocked], holder)
   prove @reaches[blocked].sum(slice => @stocks[slice].plays_of(holder)) <= Int.max_value()
@@ -328,12 +446,21 @@ fn Allocation.plays_in_way(self, holder: Size, blocked: Size) -> Count {
 // Moves up to `limit` of the plays that `holder` has within the reach of `blocked` to spare ones.
 fn Allocation.move_aside(edit self, holder: Size, blocked: Size, limit: Count) {
   proved require @has_spare(holder) and @is_in_way(holder, blocked) and limit > 0
+  proved require not @has_spare(blocked)
   claim terminates
   claim never panics
   claim @rearranges(old self)
   claim @has_spare(blocked)
   claim every other: Size { other == holder or @leaves_alone(other, old self) }
   claim @moved_to_earliest(holder, blocked, old @stocks)
+  claim @only_cleared(holder, blocked, old @stocks)
+  claim spare_in(@reaches[blocked], @stocks) <= limit
+
+  // It uses up what the move before it freed.
+  claim if spare_in(@reaches[holder], old @stocks) <= limit
+      and limit <= held_in(@reaches[blocked], old @stocks, holder) {
+    every slice in @reaches[holder] { (old @stocks)[slice].spare == 0 or @stocks[slice].spare == 0 }
+  }
 
   // These are listed first, so that no play goes back to a slice that has just been cleared.
   openings = @reaches[holder].filter(slice => @stocks[slice].spare > 0)
@@ -342,6 +469,9 @@ fn Allocation.move_aside(edit self, holder: Size, blocked: Size, limit: Count) {
   prove every later, slice in openings {
     every earlier in 0..later { openings[earlier] < slice }
   }
+
+  prove every slice in openings { not contested.has(slice) }
+  prove spare_in(openings, @stocks) <= spare_in(@reaches[holder], @stocks)
 
   var left = limit, source: Size = 0, opening: Size = 0
   while left > 0 and source < contested.size and opening < openings.size {
@@ -357,6 +487,18 @@ fn Allocation.move_aside(edit self, holder: Size, blocked: Size, limit: Count) {
     }
 
     invariant @moved_to_earliest(holder, blocked, old @stocks)
+
+    invariant @only_cleared(holder, blocked, old @stocks)
+    invariant every slice in contested {
+      @stocks[slice].plays_of(holder) <= (old @stocks)[slice].plays_of(holder)
+    }
+
+    invariant source <= contested.size
+      and every done in 0..source { left == 0 or @stocks[contested[done]].plays_of(holder) == 0 }
+    invariant spare_in(contested, @stocks) == limit - left
+    invariant spare_in(openings, old @stocks) - spare_in(openings, @stocks) == limit - left
+    invariant held_in(contested, old @stocks, holder) - held_in(contested, @stocks, holder)
+      == limit - left
 
     // Nothing changes before the first move, and every move leaves a spare play for `blocked`.
     invariant @has_spare(blocked)
@@ -376,9 +518,15 @@ fn Allocation.move_aside(edit self, holder: Size, blocked: Size, limit: Count) {
       }
     }
 
+    spec before = @stocks
     left -= @move_plays(holder, from, to, left)
+    proof sums_follow_one_slice(contested, before, @stocks, from, holder)
+    proof sums_follow_one_slice(openings, before, @stocks, to, holder)
     if @stocks[to].spare == 0 { opening += 1 } else { source += 1 }
   }
+
+  proof spare_adds_up(openings, @stocks)
+  prove if left > 0 and source == contested.size { held_in(contested, @stocks, holder) == 0 }
 }
 
 // Moves as many as it can of an order's plays between two slices, up to `limit`, and returns how
@@ -394,58 +542,4 @@ fn Allocation.move_plays(edit self, order: Size, from: Size, to: Size, limit: Co
   @stocks[from].release(order, plays)
   @stocks[to].assign(order, plays)
   plays
-}
-
-// A rival is any other way to share the same slices among the same orders, in which an order gets
-// `rival[order][slice]` plays of a slice.
-pub spec fn Allocation.allows(self, rival: [List<Count>]) -> Bool {
-  rival.size == @reaches.size
-    and (every row in rival { row.size == @stocks.size })
-    and (every order, row in rival {
-      every slice, plays in row { plays == 0 or @reaches[order].has(slice) }
-    })
-    and every slice, stock in @stocks { rival.sum(row => row.get(slice) else 0) <= stock.capacity }
-}
-
-pub proof fn stuck_order_gains_only_from_others(
-  allocation: Allocation,
-  order: Size,
-  rival: [List<Count>],
-) {
-  require allocation.is_stuck.get(order) == true, allocation.allows(rival)
-  require every other, row in rival { other == order or row.sum() >= allocation.total(other) }
-  claim rival[order].sum() <= allocation.total(order)
-
-  group = allocation.is_stuck
-  orders = range_list(0, group.size)
-  ours = allocation.grid()
-  stuck_orders_cannot_gain(allocation, rival)
-  prove every other in 0..group.size { ours[other].sum() == allocation.total(other) }
-  sum_le(
-    orders,
-    other => group_row(group, if other == order { rival } else { ours }, other),
-    other => group_row(group, rival, other),
-  )
-  sum_differs_at(
-    orders,
-    order,
-    other => group_row(group, if other == order { rival } else { ours }, other),
-    other => group_row(group, ours, other),
-  )
-}
-
-// The allocation itself, in the form of a rival.
-pub spec fn Allocation.grid(self) -> [List<Count>] {
-  range_list(0, @reaches.size).map(order => @stocks.map(stock => stock.plays_of(order)))
-}
-
-pub proof fn own_grid_is_allowed(allocation: Allocation) {
-  claim allocation.allows(allocation.grid())
-  claim every order, row in allocation.grid() { row.sum() == allocation.total(order) }
-
-  prove every slice, stock in allocation.stocks {
-    allocation.grid().sum(row => row.get(slice) else 0) <= stock.capacity
-  } by {
-    holdings_add_up(stock, allocation.reaches.size)
-  }
 }

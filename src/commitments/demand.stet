@@ -2,33 +2,85 @@
 import ./allocation { Reach, is_well_formed }
 import ./audience { Count, Target }
 import ./forecast { Supply }
-import ./ledger { Leg }
+import ./booking { Leg, are_legs }
 import ./pacing { Quota }
 import ./weeks { Week, Weeks }
 
 // A paced order has a quota for each week of its flight, and an unpaced one has none.
 pub data Demand { target: Target, plays: Count, quotas: List<Quota> = [] }
 
+pub spec fn Demand.is_valid(self) -> Bool {
+  @quotas.is_empty()
+    or (@target.weeks is some(weeks)
+      and weeks.are_listed_in(@quotas.map(quota => quota.week))
+      and @quotas.sum(quota => quota.goal) == @plays
+      and every quota in @quotas { quota.goal <= quota.ceiling })
+}
+
+pub spec fn Demand.has_legs(self, legs: [Leg], supplies: [Supply]) -> Bool {
+  if @quotas.is_empty() {
+    return legs is [leg]
+      and is_reach_of(leg.reach, @target, supplies)
+      and leg.goal == @plays
+      and leg.ceiling == @plays
+  }
+
+  legs.size == @quotas.size
+    and every at, leg in legs { is_leg_for(leg, @quotas[at], @target, supplies) }
+}
+
+spec fn is_leg_for(leg: Leg, quota: Quota, target: Target, supplies: [Supply]) -> Bool {
+  leg.goal == quota.goal
+    and leg.ceiling == quota.ceiling
+    and is_well_formed(leg.reach, supplies.size)
+    and every slice, supply in supplies {
+      leg.reach.has(slice) == (supply.slice.week == quota.week and target.includes(supply.slice))
+    }
+}
+
 // The reaches that have been found so far, so that legs with the same target can share one.
 pub type Reaches = Map<Target, Reach>
 
+pub spec fn are_reaches_of(reaches: Reaches, supplies: [Supply]) -> Bool {
+  every target, reach in reaches { is_reach_of(reach, target, supplies) }
+}
+
 pub fn Demand.legs(self, supplies: [Supply], edit reaches: Reaches) -> List<Leg> {
+  proved require @is_valid() and are_by_week(supplies) and are_reaches_of(reaches, supplies)
+  claim never panics
+  claim are_reaches_of(reaches, supplies) and @has_legs(result, supplies)
+  claim are_legs(result, supplies.size) and result.sum(leg => leg.goal) == @plays
+
   if @quotas.is_empty() {
     reach = shared_reach(@target, supplies, edit reaches)
     return [Leg { reach, goal: @plays, ceiling: @plays }]
   }
 
   var legs = List<Leg>(), target = copy @target
-  for quota in @quotas {
+  for at, quota in @quotas {
+    invariant are_reaches_of(reaches, supplies)
+    invariant target.shows == @target.shows and target.countries == @target.countries
+    invariant legs.size == at
+      and every done, leg in legs { is_leg_for(leg, @quotas[done], @target, supplies) }
+
+    prove @quotas.map(each => each.week)[at] == quota.week
+    prove @target.weeks is some(weeks) and weeks.covers(quota.week)
     target.weeks = Weeks { first: quota.week, last: quota.week }
     reach = shared_reach(target, supplies, edit reaches)
     legs.push(Leg { reach, goal: quota.goal, ceiling: quota.ceiling })
+  }
+
+  prove every later, quota in @quotas {
+    every earlier in 0..later { @quotas[earlier].week != quota.week }
   }
 
   legs
 }
 
 fn shared_reach(target: Target, supplies: [Supply], edit reaches: Reaches) -> Reach {
+  proved require are_by_week(supplies) and are_reaches_of(reaches, supplies)
+  claim are_reaches_of(reaches, supplies) and is_reach_of(result, target, supplies)
+
   if not reaches.has(target) { reaches[target] = reach_of(target, supplies) }
   reaches[target]
 }

@@ -54,6 +54,14 @@ pub spec fn even_share(plays: Int, week_count: Int, position: Int) -> Int {
   plays / week_count + if position < plays % week_count { 1 } else { 0 }
 }
 
+pub proof fn shares_add_up(plays: Count, week_count: Size, count: Size) {
+  require 0 < week_count, count <= week_count
+  claim range_list(0, count).sum(at => even_share(plays, week_count, at))
+    == plays / week_count * count + min(count, plays % week_count)
+
+  if count > 0 { shares_add_up(plays, week_count, count - 1) }
+}
+
 // No week can get more than the whole order, so a ceiling stops there, where it still fits a Count.
 pub spec fn Pacing.divides(self, plays: Count, flight: [Week], quotas: [Quota]) -> Bool {
   quotas.size == flight.size and every at, quota in quotas {
@@ -78,6 +86,70 @@ pub fn Pacing.quotas(self, plays: Count, flight: [Week]) -> List<Quota> {
 // The largest order whose goals at these rising `positions` in its flight add up to at most
 // `limit`.
 pub fn largest_even_order(week_count: Size, positions: [Size], limit: Count) -> i128 {
+  proved require positions.size > 0 and are_positions_in(positions, week_count)
+  claim never panics
+  claim result >= 0
+  claim every plays: Count {
+    (plays <= result) == (positions.sum(at => even_share(plays, week_count, at)) <= limit)
+  }
+
+  prove every plays: Count {
+    (plays <= limit / positions.size * week_count + positions[limit % positions.size])
+      == (positions.sum(at => even_share(plays, week_count, at)) <= limit)
+  } by {
+    limit_is_passed_in_turn(plays, week_count, positions, limit)
+  }
+
   // Plays are dealt to the weeks in rounds, until the next would go over the limit.
   i128(limit / positions.size) * week_count + positions[limit % positions.size]
+}
+
+spec fn are_positions_in(positions: [Size], week_count: Size) -> Bool {
+  every later, at in positions {
+    at < week_count and every earlier in 0..later { positions[earlier] < at }
+  }
+}
+
+proof fn limit_is_passed_in_turn(plays: Count, week_count: Size, positions: [Size], limit: Count) {
+  require positions.size > 0, are_positions_in(positions, week_count)
+  claim (plays <= limit / positions.size * week_count + positions[limit % positions.size])
+    == (positions.sum(at => even_share(plays, week_count, at)) <= limit)
+
+  prove positions[0] < week_count
+
+  (rounds, odd) = (plays / week_count, plays % week_count)
+  (last_round, turn) = (limit / positions.size, limit % positions.size)
+  shares_are_whole_rounds_and_odd_plays(plays, week_count, positions)
+  odd_plays_come_first(week_count, positions, odd, turn)
+  prove if rounds < last_round {
+    (rounds + 1) * week_count <= last_round * week_count
+      and (rounds + 1) * positions.size <= last_round * positions.size
+  }
+
+  prove if rounds > last_round {
+    rounds * week_count >= (last_round + 1) * week_count
+      and rounds * positions.size >= (last_round + 1) * positions.size
+  }
+}
+
+proof fn shares_are_whole_rounds_and_odd_plays(plays: Count, week_count: Size, positions: [Size]) {
+  require week_count > 0
+  claim positions.sum(at => even_share(plays, week_count, at))
+    == plays / week_count * positions.size + positions.count(at => at < plays % week_count)
+
+  if positions.size > 0 {
+    shares_are_whole_rounds_and_odd_plays(plays, week_count, positions[..positions.size - 1])
+  }
+}
+
+proof fn odd_plays_come_first(week_count: Size, positions: [Size], odd: Int, turn: Int) {
+  require 0 <= turn < positions.size, are_positions_in(positions, week_count)
+  claim (positions.count(at => at < odd) <= turn) == (odd <= positions[turn])
+
+  if odd <= positions[turn] {
+    prove positions[turn..].count(at => at < odd) == 0
+    prove positions[..turn].count(at => at < odd) <= turn
+  } else {
+    prove positions[..turn + 1].count(at => at < odd) == turn + 1
+  }
 }

@@ -2,12 +2,16 @@
 part proofs/plan
 
 import ./audience { Count, Slice, Target }
-import ./demand { Demand, Reaches }
+import ./demand { Demand, Reaches, are_by_week, are_reaches_of }
 import ./forecast { Forecast, Supply }
-import ./ledger { Ledger }
-import ./pacing { Pacing, even_share, flight_of, largest_even_order, max_flight_weeks }
+import ./ledger { Ledger, full_order_meets_its_goals, holders_are_legs }
+import ./pacing {
+  Pacing, even_share, flight_of, largest_even_order, max_flight_weeks, shares_add_up,
+}
 import ./promises {
-  costs_nothing, helps, is_fairly_served, is_possible, no_order_exceeds_forecast, plays_in,
+  allowed_row_fits_booking, costs_nothing, harmless_rival_is_admitted, helps, is_allowed,
+  is_booking_of, is_fairly_served, is_possible, legs_are_weeks, legs_cover_target,
+  no_order_exceeds_forecast, own_grid_is_possible, own_row_is_allowed, plays_in, stands_for,
 }
 import ./weeks { Week }
 
@@ -30,6 +34,7 @@ pub type Plan {
 }
   claim @planned.size == @orders.size and @ledger.bookings.size == @orders.size
   claim are_demands_of(@demands, @orders)
+  claim stands_for(@ledger, @supplies, @demands) and are_by_week(@supplies)
   claim every order, plays in @planned { plays == @ledger.bookings[order].total }
   claim @supplies.sum(supply => supply.plays) <= Int.max_value()
 
@@ -129,7 +134,13 @@ pub fn Plan.new(forecast: Forecast, signed: [Order]) -> Plan {
 
   orders = signed.sorted_by(order => order.priority)
   var demands = List<Demand>()
-  for order in orders { demands.push(order.demand()) }
+  for at, order in orders {
+    invariant are_demands_of(demands, orders[..at])
+    invariant every done in 0..at { not orders[done].is_unpaceable() }
+
+    demands.push(order.demand())
+  }
+
   allocate(forecast.supplies, orders, demands)
 }
 
@@ -142,8 +153,7 @@ pub proof fn later_orders_cost_nothing(one: Plan, other: Plan, count: Size) {
 
   if count > 0 {
     later_orders_cost_nothing(one, other, count - 1)
-    next_order_gets_no_less(one, other, count - 1)
-    next_order_gets_no_less(other, one, count - 1)
+    next_order_keeps_the_same(one, other, count - 1)
   }
 }
 
@@ -162,17 +172,49 @@ fn allocate(supplies: [Supply], take orders: List<Order>, take demands: List<Dem
     every earlier in 0..later { orders[earlier].priority <= order.priority }
   }
 
-  proved require are_demands_of(demands, orders)
+  proved require are_demands_of(demands, orders) and are_by_week(supplies)
   proved require supplies.sum(supply => supply.plays) <= Int.max_value()
   claim result.supplies == supplies and result.orders == old orders
 
   var ledger = Ledger(supplies.map(supply => supply.plays))
   var planned = List<Count>(), reaches = Reaches()
-  for demand in demands {
-    planned.push(ledger.book(demand.legs(supplies, edit reaches), demand.plays))
+  for at, demand in demands {
+    invariant planned.size == at and ledger.bookings.size == at
+
+    // This lets what's proved of the ledger's numbers speak of slices and targets.
+    invariant stands_for(ledger, supplies, demands)
+    invariant are_reaches_of(reaches, supplies)
+    invariant every done, plays in planned { plays == ledger.bookings[done].total }
+    invariant every done in 0..at { is_fairly_served(done, supplies, demands, ledger.bookings) }
+
+    spec before = ledger
+    proof demand_is_valid(orders[at], demand)
+    planned.push(serve(edit ledger, demand, supplies, edit reaches))
+    proof serving_is_fair(before, ledger, supplies, demands)
   }
 
   Plan { supplies, orders, planned, demands, ledger }
+}
+
+fn serve(edit ledger: Ledger, demand: Demand, supplies: [Supply], edit reaches: Reaches) -> Count {
+  proved require ledger.slice_count == supplies.size and demand.is_valid()
+  proved require are_by_week(supplies) and are_reaches_of(reaches, supplies)
+  claim terminates
+  claim never panics
+  claim has_served(ledger, old ledger, demand, supplies) and are_reaches_of(reaches, supplies)
+  claim result == ledger.bookings[old ledger.bookings.size].total
+
+  spec order = ledger.bookings.size
+  total = ledger.book(demand.legs(supplies, edit reaches), demand.plays)
+  prove every rival: List<List<Count>> {
+    if (old ledger).admits(rival, order) and is_allowed(rival[order], demand, supplies) {
+      not helps(rival[order], demand, ledger.bookings[order], supplies)
+    }
+  } by {
+    allowed_row_fits_booking(ledger.bookings[order], demand, supplies, rival[order])
+  }
+
+  total
 }
 
 // What is to be played to one slice.
@@ -203,7 +245,12 @@ pub fn Plan.deliveries(self) -> List<Delivery> {
     every quota in demand.quotas { delivered_in(quota.week, order, result) <= quota.ceiling }
   }
 
-  List.filled_by(@supplies.size, slice => @delivery(slice))
+  deliveries = List.filled_by(@supplies.size, slice => @delivery(slice))
+  prove every order in 0..@orders.size { @is_delivered_in(order, deliveries) } by {
+    deliveries_add_up(self, order, deliveries)
+  }
+
+  deliveries
 }
 
 fn Plan.delivery(self, slice: Size) -> Delivery {
@@ -213,6 +260,7 @@ fn Plan.delivery(self, slice: Size) -> Delivery {
 
   stock = @ledger.allocation.stocks[slice]
   var shares = stock.held.map((line, plays) => Share { order: @ledger.owners[line], plays })
+  proof shares_are_of_their_orders(self, slice, shares)
   shares.sort_by(share => share.order)
   Delivery { slice: @supplies[slice].slice, shares }
 }
@@ -284,9 +332,12 @@ pub fn Plan.paces(self) -> List<List<Pace>> {
       and every at, pace in paces { @is_true_pace(pace, order, at) }
   }
 
-  List.filled_by(@orders.size, order => {
-    List.filled_by(@demands[order].quotas.size, at => @pace(order, at))
-  })
+  var paces = List<List<Pace>>()
+  for order, demand in @demands {
+    paces.push(List.filled_by(demand.quotas.size, at => @pace(order, at)))
+  }
+
+  paces
 }
 
 fn Plan.pace(self, order: Size, at: Size) -> Pace {
@@ -294,6 +345,7 @@ fn Plan.pace(self, order: Size, at: Size) -> Pace {
   claim never panics
   claim @is_true_pace(result, order, at)
 
+  proof week_keeps_what_it_has_of_its_goal(self, order, at)
   quota = @demands[order].quotas[at]
   planned = @ledger.plays_in_leg(order, at)
   Pace { week: quota.week, goal: quota.goal, planned, behind: max(quota.goal - planned, 0) }
@@ -324,7 +376,17 @@ pub fn Plan.sellable(self, target: Target) -> Count {
     if @admits_newcomer(rival, target) { rival[@orders.size].sum() <= result }
   }
 
-  @serve_last(Demand { target, plays: Int.max_value() }).bookings[@orders.size].total
+  trial = @serve_last(Demand { target, plays: Int.max_value() })
+  proof trial_admits_newcomer(self, trial, Demand { target, plays: Int.max_value() })
+  prove every rival: List<List<Count>> {
+    if @admits_newcomer(rival, target) {
+      rival[@orders.size].sum() <= trial.bookings[@orders.size].total
+    }
+  } by {
+    newcomer_has_its_most(self, trial, target, rival)
+  }
+
+  trial.bookings[@orders.size].total
 }
 
 pub data UnpaceableTarget {}
@@ -352,18 +414,35 @@ pub fn Plan.sellable_evenly(self, target: Target) -> Count {
   // more of those than they gave. That takes far fewer tries than halving, and each can be slow.
   var demand = Demand { target, plays: Int.max_value() }
   loop {
+    invariant demand.target == target
+    invariant every plays: Count {
+      if @can_sell_evenly(plays, target, flight) { plays <= demand.plays }
+    }
+
+    decreases demand.plays
+
     demand.quotas = Pacing {}.quotas(demand.plays, flight)
+    proof paced_demand_is_valid(demand, Pacing {}, flight)
     trial = @serve_last(demand)
+    proof full_trial_can_be_sold(self, trial, demand, flight)
     if trial.bookings[@orders.size].total == demand.plays { return demand.plays }
     (full_weeks, given) = trial.bottleneck(@orders.size)
-    demand.plays = Count(largest_even_order(flight.size, full_weeks, given))
+    proof bottleneck_limits_even_orders(self, trial, demand, flight, full_weeks, given)
+    largest = largest_even_order(flight.size, full_weeks, given)
+    prove largest < demand.plays
+    demand.plays = Count(largest)
   }
 }
 
 // A copy of the ledger, with one more order.
 fn Plan.serve_last(self, demand: Demand) -> Ledger {
+  proved require demand.is_valid()
+  claim terminates
+  claim never panics
+  claim has_served(result, @ledger, demand, @supplies)
+
   var trial = copy @ledger, reaches = Reaches()
-  _ = trial.book(demand.legs(@supplies, edit reaches), demand.plays)
+  _ = serve(edit trial, demand, @supplies, edit reaches)
   trial
 }
 

@@ -1,9 +1,12 @@
 // The terms that a plan's claims are stated in. A rival is any way at all to deliver the orders, in
 // which an order gets `rival[order][slice]` plays of a slice.
-import ./audience { Count }
+part proofs/promises
+
+import ./audience { Count, Target }
+import ./booking { Booking, legs_add_up }
 import ./demand { Demand }
 import ./forecast { Supply }
-import ./ledger { Booking }
+import ./ledger { Ledger, own_grid_fits, own_row_keeps_promises }
 import ./weeks { Week }
 
 pub spec fn plays_in(week: Week, row: [Count], supplies: [Supply]) -> Int {
@@ -11,10 +14,14 @@ pub spec fn plays_in(week: Week, row: [Count], supplies: [Supply]) -> Int {
     .sum(slice => if supplies.get(slice)?.slice.week == week { row.get(slice) else 0 } else { 0 })
 }
 
+pub spec fn is_on_target(row: [Count], target: Target, supplies: [Supply]) -> Bool {
+  row.size == supplies.size
+    and every slice, plays in row { plays == 0 or target.includes(supplies[slice].slice) }
+}
+
 // The row keeps an order within its target, and under each week's ceiling.
 pub spec fn is_allowed(row: [Count], demand: Demand, supplies: [Supply]) -> Bool {
-  row.size == supplies.size
-    and (every slice, plays in row { plays == 0 or demand.target.includes(supplies[slice].slice) })
+  is_on_target(row, demand.target, supplies)
     and every quota in demand.quotas { plays_in(quota.week, row, supplies) <= quota.ceiling }
 }
 
@@ -68,12 +75,16 @@ pub spec fn is_fairly_served(
   }
 }
 
-pub proof fn no_order_exceeds_forecast(
-  rival: [List<Count>],
-  supplies: [Supply],
-  demands: [Demand],
-  order: Size,
-) {
-  require is_possible(rival, supplies, demands), order < rival.size
-  claim rival[order].sum() <= supplies.sum(supply => supply.plays)
+// The ledger's numbers stand for these slices, and for as many of the demands as it has bookings.
+pub spec fn stands_for(ledger: Ledger, supplies: [Supply], demands: [Demand]) -> Bool {
+  ledger.slice_count == supplies.size
+    and ledger.bookings.size <= demands.size
+    and (every slice, supply in supplies {
+      ledger.allocation.stocks[slice].capacity == supply.plays
+    })
+    and every order, booking in ledger.bookings { is_booking_of(booking, demands[order], supplies) }
+}
+
+pub spec fn is_booking_of(booking: Booking, demand: Demand, supplies: [Supply]) -> Bool {
+  demand.is_valid() and demand.has_legs(booking.legs, supplies) and booking.wanted == demand.plays
 }

@@ -16,7 +16,9 @@ pub fn Stock.plays_of(self, order: Size) -> Count { @held.get(order) else 0 }
 
 // The plays of all the holders that belong to one owner.
 pub spec fn Stock.plays_owned(self, owner: Int, owners: [Size]) -> Count {
-  @held.entry_list().sum(entry => if owners.get(entry.key) == owner { entry.value } else { 0 })
+  claim result <= @capacity
+
+  @held.entry_list().sum(entry => plays_owned_in(entry, owner, owners))
 }
 
 pub fn Stock.assign(edit self, order: Size, plays: Count) {
@@ -49,24 +51,46 @@ pub proof fn holding_is_its_entry(stock: Stock, order: Size) {
   claim stock.plays_of(order) == stock.held.entry_list().sum(entry => plays_in(entry, order))
 }
 
-pub proof fn holdings_add_up(stock: Stock, order_count: Size) {
-  require every holder, _ in stock.held { holder < order_count }
-  claim stock.spare + range_list(0, order_count).sum(order => stock.plays_of(order))
+pub proof fn holdings_add_up(stock: Stock, owners: [Size], owner_count: Size) {
+  require every holder, _ in stock.held { holder < owners.size and owners[holder] < owner_count }
+  claim stock.spare + range_list(0, owner_count).sum(owner => stock.plays_owned(owner, owners))
     == stock.capacity
 
   entries = stock.held.entry_list()
-  orders = range_list(0, order_count)
-  prove every entry in entries { entry.value == orders.sum(order => plays_in(entry, order)) } by {
-    sum_differs_at(orders, entry.key, order => plays_in(entry, order), _ => 0)
+  all = range_list(0, owner_count)
+  prove every entry in entries {
+    entry.value == all.sum(owner => plays_owned_in(entry, owner, owners))
+  } by {
+    sum_differs_at(all, owners[entry.key], owner => plays_owned_in(entry, owner, owners), _ => 0)
   }
 
   sum_by_rows_or_columns(
     entries,
-    orders,
-    (entry, order) => plays_in(entry, order),
+    all,
+    (entry, owner) => plays_owned_in(entry, owner, owners),
     entry => entry.value,
-    order => stock.plays_of(order),
+    owner => stock.plays_owned(owner, owners),
   )
+}
+
+pub proof fn sole_holder_has_all_owned(stock: Stock, owners: [Size], holder: Size) {
+  require holder < owners.size
+  require every other, _ in stock.held { other == holder or owners.get(other) != owners[holder] }
+  claim stock.plays_owned(owners[holder], owners) == stock.plays_of(holder)
+
+  holding_is_its_entry(stock, holder)
+}
+
+pub proof fn two_holders_add_up(stock: Stock, one: Size, other: Size) {
+  require one != other, every holder, _ in stock.held { holder == one or holder == other }
+  claim stock.spare + stock.plays_of(one) + stock.plays_of(other) == stock.capacity
+
+  holding_is_its_entry(stock, one)
+  holding_is_its_entry(stock, other)
+}
+
+spec fn plays_owned_in(entry: MapEntry<Size, Count>, owner: Int, owners: [Size]) -> Int {
+  if owners.get(entry.key) == owner { entry.value } else { 0 }
 }
 
 spec fn plays_in(entry: MapEntry<Size, Count>, order: Int) -> Int {
