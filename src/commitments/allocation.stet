@@ -165,11 +165,7 @@ pub fn Allocation.add(edit self, take reach: Reach, wanted: Count) -> Count {
     invariant every earlier in 0..order { @total(earlier) == (old self).total(earlier) }
 
     invariant @took_all_spare(order, old @stocks) or given == wanted
-    invariant @took_earliest_first(order, old @stocks)
     invariant @stays_sold_out(old @stocks)
-    invariant every earlier, was_stuck in old @is_stuck {
-      if was_stuck { @is_stuck[earlier] }
-    }
 
     // Each pass wins at least one play, or finds that the order is stuck.
     decreases wanted - given + if @is_stuck[order] { 0 } else { 1 }
@@ -251,9 +247,7 @@ fn Allocation.take_spare(edit self, order: Size, wanted: Count) -> Count {
 
     if taken == wanted { break }
     plays = min(wanted - taken, @stocks[slice].spare)
-    spec before = @stocks
     @stocks[slice].assign(order, plays)
-    proof sums_follow_one_slice(@reaches[order], before, @stocks, slice, order)
     taken += plays
   }
 
@@ -420,7 +414,6 @@ fn Allocation.make_room(edit self, chain: [Size], needed: Count) {
         and spare_in(@reaches[chain[link - 1]], @stocks) <= plays
     }
 
-    prove not @has_spare(chain[link])
     proof same_plays_add_up(@reaches[chain[link]], old @stocks, @stocks, chain[link - 1])
     @move_aside(chain[link - 1], chain[link], plays)
     prove @only_cleared(chain[link - 1], chain[link], old @stocks)

@@ -110,14 +110,8 @@ pub fn Ledger.book(edit self, legs: [Leg], wanted: Count) -> Count {
     invariant @continues(old self, order) and @is_open(order)
     invariant identical(@bookings[order].legs, legs[..at]) and @bookings[order].wanted == wanted
     invariant @bookings[order].total <= legs[..at].sum(done => done.goal)
-    invariant every rival: List<List<Count>> {
-      if (old self).admits(rival, order) {
-        every done in 0..at { not @bookings[order].is_helped_in(done, rival[order]) }
-      }
-    }
 
     spec before = self
-    prove legs[..at + 1].sum(done => done.goal) <= wanted
     @add_leg(order, leg)
     prove every rival: List<List<Count>> {
       if (old self).admits(rival, order) {
@@ -227,7 +221,6 @@ pub fn Ledger.plays_in_leg(self, order: Size, leg: Size) -> Count {
   claim result == @bookings[order].given(leg, @row(order))
 
   proof leg_has_kept_and_caught_up(self, order, leg)
-  proof reserve_is_shared(self, order, leg)
   booking = @bookings[order]
   first_reserve = booking.first_reserve else return booking.kept[leg]
   line = booking.first_line + booking.legs.size

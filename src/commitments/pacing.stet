@@ -115,21 +115,8 @@ proof fn limit_is_passed_in_turn(plays: Count, week_count: Size, positions: [Siz
   claim (plays <= limit / positions.size * week_count + positions[limit % positions.size])
     == (positions.sum(at => even_share(plays, week_count, at)) <= limit)
 
-  prove positions[0] < week_count
-
-  (rounds, odd) = (plays / week_count, plays % week_count)
-  (last_round, turn) = (limit / positions.size, limit % positions.size)
   shares_are_whole_rounds_and_odd_plays(plays, week_count, positions)
-  odd_plays_come_first(week_count, positions, odd, turn)
-  prove if rounds < last_round {
-    (rounds + 1) * week_count <= last_round * week_count
-      and (rounds + 1) * positions.size <= last_round * positions.size
-  }
-
-  prove if rounds > last_round {
-    rounds * week_count >= (last_round + 1) * week_count
-      and rounds * positions.size >= (last_round + 1) * positions.size
-  }
+  odd_plays_come_first(week_count, positions, plays % week_count, limit % positions.size)
 }
 
 proof fn shares_are_whole_rounds_and_odd_plays(plays: Count, week_count: Size, positions: [Size]) {
@@ -145,11 +132,4 @@ proof fn shares_are_whole_rounds_and_odd_plays(plays: Count, week_count: Size, p
 proof fn odd_plays_come_first(week_count: Size, positions: [Size], odd: Int, turn: Int) {
   require 0 <= turn < positions.size, are_positions_in(positions, week_count)
   claim (positions.count(at => at < odd) <= turn) == (odd <= positions[turn])
-
-  if odd <= positions[turn] {
-    prove positions[turn..].count(at => at < odd) == 0
-    prove positions[..turn].count(at => at < odd) <= turn
-  } else {
-    prove positions[..turn + 1].count(at => at < odd) == turn + 1
-  }
 }

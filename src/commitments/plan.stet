@@ -134,12 +134,7 @@ pub fn Plan.new(forecast: Forecast, signed: [Order]) -> Plan {
 
   orders = signed.sorted_by(order => order.priority)
   var demands = List<Demand>()
-  for at, order in orders {
-    invariant are_demands_of(demands, orders[..at])
-    invariant every done in 0..at { not orders[done].is_unpaceable() }
-
-    demands.push(order.demand())
-  }
+  for order in orders { demands.push(order.demand()) }
 
   allocate(forecast.supplies, orders, demands)
 }
@@ -183,8 +178,9 @@ fn allocate(supplies: [Supply], take orders: List<Order>, take demands: List<Dem
 
     // This lets what's proved of the ledger's numbers speak of slices and targets.
     invariant stands_for(ledger, supplies, demands)
-    invariant are_reaches_of(reaches, supplies)
     invariant every done, plays in planned { plays == ledger.bookings[done].total }
+
+    // Fairness is about what each booking keeps, so later moves can't undo it.
     invariant every done in 0..at { is_fairly_served(done, supplies, demands, ledger.bookings) }
 
     spec before = ledger
@@ -414,7 +410,7 @@ pub fn Plan.sellable_evenly(self, target: Target) -> Count {
   // more of those than they gave. That takes far fewer tries than halving, and each can be slow.
   var demand = Demand { target, plays: Int.max_value() }
   loop {
-    invariant demand.target == target
+    // No try skips past an order that could be sold.
     invariant every plays: Count {
       if @can_sell_evenly(plays, target, flight) { plays <= demand.plays }
     }

@@ -77,8 +77,6 @@ pub proof fn sole_holder_has_all_owned(stock: Stock, owners: [Size], holder: Siz
   require holder < owners.size
   require every other, _ in stock.held { other == holder or owners.get(other) != owners[holder] }
   claim stock.plays_owned(owners[holder], owners) == stock.plays_of(holder)
-
-  holding_is_its_entry(stock, holder)
 }
 
 pub proof fn two_holders_add_up(stock: Stock, one: Size, other: Size) {

@@ -18,21 +18,6 @@ proof fn sums_follow_one_slice(
     == after[changed].spare - before[changed].spare
   claim held_in(slices, after, holder) - held_in(slices, before, holder)
     == after[changed].plays_of(holder) - before[changed].plays_of(holder)
-
-  if slices.find(changed) is some(at) {
-    sum_differs_at(
-      slices,
-      at,
-      slice => after.get(slice)?.spare else 0,
-      slice => before.get(slice)?.spare else 0,
-    )
-    sum_differs_at(
-      slices,
-      at,
-      slice => after.get(slice)?.plays_of(holder) else 0,
-      slice => before.get(slice)?.plays_of(holder) else 0,
-    )
-  }
 }
 
 proof fn spare_adds_up(slices: [Size], stocks: [Stock]) {

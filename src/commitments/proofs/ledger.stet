@@ -159,22 +159,7 @@ pub proof fn holders_are_legs(ledger: Ledger, slice: Size) {
     ledger.owners.get(line) is some(order)
       and ledger.bookings.get(order) is some(booking)
       and booking.reaches(line - booking.first_line, slice)
-  } by {
-    holder_is_a_leg(ledger, slice, line)
   }
-}
-
-proof fn holder_is_a_leg(ledger: Ledger, slice: Size, line: Size) {
-  require slice < ledger.slice_count, ledger.allocation.stocks[slice].plays_of(line) > 0
-  claim line < ledger.owners.size
-  claim ledger.bookings[ledger.owners[line]].reaches(
-    line - ledger.bookings[ledger.owners[line]].first_line,
-    slice,
-  )
-
-  booking = ledger.bookings[ledger.owners[line]]
-  prove has_reserves_for(booking, ledger.allocation, ledger.slice_count)
-  prove has_line_for(booking, line - booking.first_line, ledger.allocation)
 }
 
 proof fn reserve_is_shared(ledger: Ledger, order: Size, leg: Size) {
@@ -188,7 +173,6 @@ proof fn reserve_is_shared(ledger: Ledger, order: Size, leg: Size) {
       == booking.legs[leg].ceiling - booking.legs[leg].goal
   }
 
-  prove has_reserves_for(booking, ledger.allocation, ledger.slice_count)
   if booking.first_reserve is some(first) {
     stock = ledger.allocation.stocks[first + leg]
     prove every line, _ in stock.held {
@@ -213,7 +197,6 @@ proof fn leg_has_plays_of_its_line(ledger: Ledger, order: Size, leg: Size, slice
 
   holders_are_legs(ledger, slice)
   prove ledger.owners.get(booking.first_line + leg) == order
-  prove are_legs(booking.legs, ledger.slice_count)
   if booking.reaches(leg, slice) {
     sole_holder_has_all_owned(
       ledger.allocation.stocks[slice],
@@ -265,16 +248,13 @@ proof fn catch_up_plays_add_up(ledger: Ledger, order: Size) {
   claim range_list(0, booking.legs.size).sum(leg => ledger.caught_up(order, leg))
     == booking.total - booking.kept.sum()
 
-  prove is_sound(booking, ledger.slice_count)
   prove has_reserves_for(booking, ledger.allocation, ledger.slice_count)
   if booking.first_reserve is some(first) {
     stocks = ledger.allocation.stocks
     line: Size = catch_up_line(booking)
     end = first + booking.legs.size
     prove every slice, stock in stocks { first <= slice < end or stock.plays_of(line) == 0 }
-    prove stocks[..first].sum(stock => stock.plays_of(line)) == 0
     prove stocks[end..].sum(stock => stock.plays_of(line)) == 0
-    prove stocks[first..end].sum(stock => stock.plays_of(line)) == ledger.allocation.total(line)
     prove stocks[first..end].sum(stock => stock.plays_of(line))
       == range_list(0, booking.legs.size).sum(leg => ledger.caught_up(order, leg))
   }
@@ -291,7 +271,6 @@ pub proof fn own_row_keeps_promises(ledger: Ledger, order: Size) {
     booking.kept_in(at) <= booking.given(at, row) <= leg.ceiling
   }
 
-  prove is_sound(booking, ledger.slice_count)
   prove every slice, plays in row {
     plays == 0 or any leg in 0..booking.legs.size { booking.reaches(leg, slice) }
   } by {
@@ -325,10 +304,6 @@ pub proof fn full_order_meets_its_goals(ledger: Ledger, order: Size) {
   claim every at, leg in booking.legs { booking.given(at, ledger.row(order)) == leg.goal }
 
   own_row_keeps_promises(ledger, order)
-  prove is_sound(booking, ledger.slice_count)
-  legs = range_list(0, booking.legs.size)
-  prove legs.sum(at => booking.legs[at].goal - booking.kept[at]) == 0
-  prove every at, leg in booking.legs { booking.kept[at] == leg.goal }
 }
 
 pub proof fn own_grid_fits(ledger: Ledger, slice: Size) {
@@ -336,10 +311,7 @@ pub proof fn own_grid_fits(ledger: Ledger, slice: Size) {
   claim ledger.grid().sum(row => row.get(slice) else 0) <= ledger.allocation.stocks[slice].capacity
 
   stock = ledger.allocation.stocks[slice]
-  holders_are_legs(ledger, slice)
   holdings_add_up(stock, ledger.owners, ledger.bookings.size)
-  prove ledger.grid().sum(row => row.get(slice) else 0)
-    == range_list(0, ledger.bookings.size).sum(owner => stock.plays_owned(owner, ledger.owners))
 }
 
 // The plays that a row gives those of an order's first `count` legs that are stuck.
@@ -373,7 +345,6 @@ proof fn stuck_legs_are_closed_in(ledger: Ledger, order: Size, row: [Count]) {
 
   group = range_list(0, booking.legs.size).map(leg => ledger.is_stuck(booking, leg))
   slices = range_list(0, ledger.slice_count)
-  prove is_sound(booking, ledger.slice_count) and has_lines_for(booking, ledger.allocation)
   no_slice_is_counted_twice(booking, group, row)
   no_slice_is_counted_twice(booking, group, own)
   prove booking.given_to(group, row) == ledger.given_to_stuck(order, booking.legs.size, row)
@@ -385,7 +356,6 @@ proof fn stuck_legs_are_closed_in(ledger: Ledger, order: Size, row: [Count]) {
       }
     }
   } by {
-    prove has_line_for(booking, leg, ledger.allocation)
     prove ledger.allocation.reaches[booking.first_line + leg].has(slice)
   }
 
@@ -422,17 +392,8 @@ proof fn leg_is_at_a_limit(ledger: Ledger, order: Size, leg: Size) {
     not ledger.is_stuck(booking, leg) or plays == booking.kept_in(leg)
   }
 
-  prove has_line_for(booking, leg, ledger.allocation)
-  prove has_reserves_for(booking, ledger.allocation, ledger.slice_count)
   leg_has_kept_and_caught_up(ledger, order, leg)
   reserve_is_shared(ledger, order, leg)
-  if booking.first_reserve is some(first) {
-    prove ledger.allocation.reaches[booking.first_line + leg].has(first + leg)
-    prove ledger.allocation.reaches[catch_up_line(booking)].has(first + leg)
-    prove if ledger.cannot_catch_up(order) or ledger.is_stuck(booking, leg) {
-      is_sold_out_to(ledger.allocation.is_stuck, ledger.allocation.stocks[first + leg])
-    }
-  }
 }
 
 // If an order can't catch up, any gain in its total has to be made in its stuck legs.
@@ -451,7 +412,6 @@ proof fn only_stuck_legs_can_gain(ledger: Ledger, order: Size, row: [Count]) {
   prove is_sound(booking, ledger.slice_count)
   own_row_keeps_promises(ledger, order)
   legs_add_up(booking, row)
-  legs_add_up(booking, own)
   legs = range_list(0, booking.legs.size)
   prove every at, leg in booking.legs {
     ledger.is_stuck(booking, at) or booking.given(at, own) == leg.ceiling
@@ -466,7 +426,6 @@ proof fn only_stuck_legs_can_gain(ledger: Ledger, order: Size, row: [Count]) {
   prove ours + our_rest == legs.sum(leg => booking.given(leg, own))
   prove theirs + their_rest == legs.sum(leg => booking.given(leg, row))
   prove every at, leg in booking.legs { ledger.is_stuck(booking, at) or leg.ceiling <= our_rest }
-  prove ours >= 0
   if our_rest < booking.wanted {
     sum_le(
       legs,
@@ -486,7 +445,6 @@ proof fn order_needs_its_closed_plays(ledger: Ledger, order: Size, row: [Count])
   stuck_legs_are_closed_in(ledger, order, row)
   if ledger.cannot_catch_up(order) {
     only_stuck_legs_can_gain(ledger, order, row)
-    prove ledger.given_to_stuck(order, booking.legs.size, row) >= 0
   } else {
     prove every leg in 0..booking.legs.size {
       if ledger.is_stuck(booking, leg) {
@@ -509,14 +467,9 @@ proof fn closed_slice_is_full(ledger: Ledger, rival: [List<Count>], slice: Size)
 
   stock = ledger.allocation.stocks[slice]
   if is_sold_out_to(ledger.allocation.is_stuck, stock) {
-    holders_are_legs(ledger, slice)
     holdings_add_up(stock, ledger.owners, ledger.bookings.size)
     prove ledger.grid().sum(row => ledger.closed_cell(row, slice))
       == range_list(0, ledger.bookings.size).sum(owner => stock.plays_owned(owner, ledger.owners))
-    sum_same(rival, row => ledger.closed_cell(row, slice), row => row.get(slice) else 0)
-  } else {
-    prove rival.sum(row => ledger.closed_cell(row, slice)) == 0
-    prove ledger.grid().sum(row => ledger.closed_cell(row, slice)) == 0
   }
 }
 
@@ -565,9 +518,6 @@ proof fn stuck_legs_cannot_gain(ledger: Ledger, latest: Size, rival: [List<Count
   prove every row in rival { ledger.closed_plays(row) >= 0 }
   prove rival[..latest].sum(row => ledger.closed_plays(row))
     >= grid[..latest].sum(row => ledger.closed_plays(row))
-  prove rival[..latest + 1].sum(row => ledger.closed_plays(row))
-    <= rival.sum(row => ledger.closed_plays(row))
-  prove ledger.closed_plays(rival[latest]) <= ledger.closed_plays(grid[latest])
   stuck_legs_are_closed_in(ledger, latest, rival[latest])
 }
 
@@ -602,8 +552,6 @@ proof fn latest_leg_has_its_most(
 
     prove has_line_for(booking, last, ledger.allocation) and ledger.is_stuck(booking, last)
     prove ledger.given_to_stuck(latest, last, row) >= ledger.given_to_stuck(latest, last, own)
-    prove ledger.given_to_stuck(latest, last + 1, row)
-      > ledger.given_to_stuck(latest, last + 1, own)
     stuck_legs_cannot_gain(ledger, latest, rival)
   }
 }

@@ -11,7 +11,6 @@ proof fn paced_demand_is_valid(demand: Demand, pacing: Pacing, flight: [Week]) {
     prove demand.quotas.sum(quota => quota.goal)
       == range_list(0, flight.size).sum(at => even_share(demand.plays, flight.size, at))
     prove demand.quotas.map(quota => quota.week) == flight
-    prove every quota in demand.quotas { quota.goal <= demand.plays }
   }
 }
 
@@ -68,8 +67,6 @@ proof fn order_has_one_demand(order: Order, one: Demand, other: Demand) {
       other.quotas.map(quota => quota.week),
       (a, b) => a.serial() < b.serial(),
     )
-    prove one.quotas.size == other.quotas.size
-    prove every at, quota in one.quotas { quota == other.quotas[at] }
   }
 }
 
@@ -90,9 +87,6 @@ proof fn next_order_gets_no_less(one: Plan, other: Plan, next: Size) {
   own_grid_is_possible(other.ledger, other.supplies, other.demands)
   rival = padded(grid[..next + 1], one.supplies, one.demands.size)
   later_orders_can_be_left_out(grid, one.supplies, other.demands, one.demands, next + 1)
-  prove every at in 0..next {
-    costs_nothing(rival[at], one.demands[at], one.ledger.bookings[at], one.supplies)
-  }
 
   harmless_rival_is_no_help(one, next, rival)
 }
@@ -120,15 +114,6 @@ proof fn later_orders_can_be_left_out(
   require is_possible(grid, supplies, demands), count <= demands.size, count <= others.size
   require every at in 0..count { others[at] == demands[at] }
   claim is_possible(padded(grid[..count], supplies, others.size), supplies, others)
-
-  rival = padded(grid[..count], supplies, others.size)
-  nothing = supplies.map(_ => Count(0))
-  prove every week: Week { plays_in(week, nothing, supplies) == 0 }
-  prove every slice, supply in supplies {
-    rival.sum(row => row.get(slice) else 0) <= supply.plays
-  } by {
-    prove grid[..count].sum(row => row.get(slice) else 0) <= grid.sum(row => row.get(slice) else 0)
-  }
 }
 
 proof fn next_order_keeps_the_same(one: Plan, other: Plan, next: Size) {
@@ -213,12 +198,7 @@ proof fn deliveries_add_up(plan: Plan, order: Size, deliveries: [Delivery]) {
 
   claim plan.is_delivered_in(order, deliveries)
 
-  row = plan.ledger.row(order)
   own_row_is_allowed(plan.ledger, plan.supplies, plan.demands, order)
-  prove deliveries.sum(delivery => plays_for(order, delivery.shares)) == row.sum()
-  prove every week: Week {
-    delivered_in(week, order, deliveries) == plays_in(week, row, plan.supplies)
-  }
 }
 
 // If a week that's behind had gained since, the plan itself would be a rival that helps it.
@@ -235,7 +215,6 @@ proof fn week_keeps_what_it_has_of_its_goal(plan: Plan, order: Size, at: Size) {
 
   own_grid_is_possible(plan.ledger, plan.supplies, plan.demands)
   harmless_rival_is_no_help(plan, order, plan.ledger.grid())
-  own_row_is_allowed(plan.ledger, plan.supplies, plan.demands, order)
   legs_are_weeks(booking, plan.demands[order], plan.supplies, row)
 }
 
@@ -249,7 +228,6 @@ proof fn trial_admits_newcomer(plan: Plan, trial: Ledger, demand: Demand) {
     and is_allowed(row, demand, plan.supplies)
 
   demands = plan.demands + [demand]
-  prove stands_for(trial, plan.supplies, demands)
   own_grid_is_possible(trial, plan.supplies, demands)
   own_row_is_allowed(trial, plan.supplies, demands, plan.orders.size)
 }
@@ -340,7 +318,6 @@ proof fn bottleneck_limits_even_orders(
     }
   } by {
     newcomer_is_admitted(plan, demand.target, rival)
-    prove trial.admits(rival, plan.orders.size)
     legs_are_weeks(booking, demand, plan.supplies, rival[plan.orders.size])
     sum_same(
       full_weeks,

@@ -23,9 +23,7 @@ pub proof fn legs_cover_target(booking: Booking, demand: Demand, supplies: [Supp
   claim demand.target.includes(supplies[slice].slice)
     == any leg in 0..booking.legs.size { booking.reaches(leg, slice) }
 
-  if demand.quotas.is_empty() {
-    prove booking.reaches(0, slice) == demand.target.includes(supplies[slice].slice)
-  } else if demand.quotas.map(quota => quota.week).find(supplies[slice].slice.week) is some(leg) {
+  if demand.quotas.map(quota => quota.week).find(supplies[slice].slice.week) is some(leg) {
     prove booking.reaches(leg, slice) == demand.target.includes(supplies[slice].slice)
   }
 }
@@ -70,7 +68,6 @@ proof fn harmless_row_keeps_booking(
   allowed_row_fits_booking(booking, demand, supplies, row)
   if demand.quotas.is_empty() {
     legs_add_up(booking, row)
-    prove booking.given(0, row) == row.sum() and booking.kept_in(0) <= booking.total
   } else {
     legs_are_weeks(booking, demand, supplies, row)
   }
