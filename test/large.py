@@ -67,3 +67,14 @@ assert any(planned > goal for _, _, goal, planned in paces), "nobody had to catc
 assert run("pacing").splitlines()[1:] == [
     f"{name},{week},{goal},{planned},{max(goal - planned, 0)}" for name, week, goal, planned in paces
 ]
+
+# What's sellable evenly is filled, one play more isn't, and neither costs anyone else a play.
+even = int(run("sellable", "--even", "--show", "Show 0", "--weeks", f"{WEEKS[0]}..{WEEKS[1]}"))
+assert even > 2
+behind = [row["behind"] for row in rows_of(run("pacing"))]
+for plays, lacking in [(even, {}), (even + 1, {"newcomer": 1})]:
+    newcomer = Order("newcomer", 5, plays, ["Show 0"], [], WEEKS[:2], leeway=0)
+    signed = network._replace(orders=[*network.orders, newcomer])
+    save(signed)
+    assert audit(signed, run("plan")) == ({**missing, **lacking}, spare - even)
+    assert [row["behind"] for row in rows_of(run("pacing"))][:-2] == behind

@@ -157,3 +157,24 @@ test "what's sellable, even or not, can be signed at any priority among paced or
   expect way.remove(priority).sum() == plays
   expect winnings(orders, way) == winnings(orders, way_of(plan))
 }
+
+test "nobody has a play that could move to an earlier slice with some spare" (seed: u64) {
+  var rng = random.new(seed)
+  (forecast, orders) = (random_forecast(edit rng), random_orders(edit rng))
+  plan = Plan(forecast, orders)
+  (ours, deliveries) = (way_of(plan), plan.deliveries())
+  for later, delivery in deliveries {
+    week = delivery.slice.week.number - 1
+    for share in delivery.shares {
+      order = orders[share.order]
+      var rest = copy ours[share.order]
+      rest[week] -= 1
+      for earlier, supply in forecast.supplies[..later] {
+        keeps_goal = supply.slice.week == delivery.slice.week or rest[week] >= goals_of(order)[week]
+        if keeps_goal and may_have_another(order, rest, supply.slice) {
+          expect deliveries[earlier].shares.sum(other => Int(other.plays)) == supply.plays
+        }
+      }
+    }
+  }
+}
