@@ -23,6 +23,11 @@ SHOWS = {f"Show {n}": 1 / (n + 1) for n in range(SHOW_COUNT)}
 COUNTRIES = {f"C{n}": 1 / (n + 1) ** 1.3 for n in range(20)}
 WEEKS = [f"2027-W{n:02}" for n in range(1, 27)]
 BREAKS = 3
+EVEN_AUDIENCES = [
+    "--weeks 2027-W01..2027-W04",
+    "--weeks 2027-W01..2027-W26",
+    "--weeks 2027-W01..2027-W26 --country C0",
+]
 
 
 def pick(rng, weights, counts, favors_large):
@@ -53,16 +58,28 @@ def random_network(favors_large, share_sold):
     return Network(SHOWS, COUNTRIES, {"1": BREAKS}, downloads, orders)
 
 
+def timed(*command):
+    start = time.monotonic()
+    return run(*command), time.monotonic() - start
+
+
+def time_plan(label, network):
+    save(network)
+    plan, seconds = timed("plan")
+    missing, _ = audit(network, plan)
+    print(f"  {label}: {seconds:.1f} s, with {len(missing)} orders short", flush=True)
+
+
 os.environ["PROGRAM"] = os.path.abspath(os.environ.get("PROGRAM", ROOT / "tmp" / "main"))
 with tempfile.TemporaryDirectory() as folder:
     os.chdir(folder)
     for favors_large, share_sold in [(False, 1.05), (True, 0.7), (True, 1.05)]:
         network = random_network(favors_large, share_sold)
-        save(network)
-        start = time.monotonic()
-        plan = run("plan")
-        seconds = time.monotonic() - start
-        missing, _ = audit(network, plan)
         print(f"{len(network.downloads):,} slices, {ORDER_COUNT:,} orders for {share_sold:.0%}",
-              f"of the forecast, naming {'mostly large' if favors_large else 'any'} audiences:",
-              f"{seconds:.1f} s, with {len(missing)} orders short", flush=True)
+              f"of the forecast, naming {'mostly large' if favors_large else 'any'} audiences")
+        time_plan("unpaced", network)
+        paced = [order._replace(leeway=25) for order in network.orders]
+        time_plan("even+25%", network._replace(orders=paced))
+        for audience in EVEN_AUDIENCES:
+            plays, seconds = timed("sellable", "--even", *audience.split())
+            print(f"    sellable --even {audience}: {seconds:.1f} s, {int(plays):,} plays")
