@@ -1,7 +1,7 @@
 # Notes
 
 ## Open questions
-None.
+- Should a heading such as `Pacing` be refused, or warned of? For now it's ignored like any other unknown column, so its orders are unpaced. The ticket says that warnings don't change.
 
 ## Rules that must always hold
 1. No slice is assigned more plays than its forecast.

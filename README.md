@@ -4,7 +4,7 @@ A library, with a small command, that shares a podcast host's forecast ad plays 
 
 A *slice* is the listeners of one show in one country during one week. Its forecast of plays is each episode's downloads times that episode's breaks, added up. NOTES.md has the smaller rules.
 
-There's no pacing, so all of an order's plays may land in the first week of its range, or in one show or country. To spread them out, enter an order for each week or audience. There's no frequency cap either, so one order may fill every break of a download, and a listener may hear it again in every episode. The plan and the sellable counts are plays, not people. If you cap ads as you serve them, you may deliver fewer than they say.
+Unless an order is [paced](#pacing), all of its plays may land in the first week of its range. Paced or not, they may all land in one show or country. There's no frequency cap, so one order may fill every break of a download, and a listener may hear it again in every episode. The plan and the sellable counts are plays, not people. If you cap ads as you serve them, you may deliver fewer than they say.
 
 ## The command
 
@@ -14,7 +14,7 @@ There's no pacing, so all of an order's plays may land in the first week of its 
 |-|-|
 | episodes.csv | `show`, `episode`, `breaks` |
 | forecast.csv | `show`, `episode`, `country`, `week`, `downloads` |
-| orders.csv | `order`, `advertiser`, `priority`, `plays`, `shows`, `countries`, `weeks` |
+| orders.csv | `order`, `advertiser`, `priority`, `plays`, `shows`, `countries`, `weeks`, and optionally `pacing` |
 
 Weeks are ISO weeks, such as `2027-W02`. An order's `weeks` may be a range, such as `2027-W02..2027-W05`, and its `shows` and `countries` are lists, such as `US;GB`. An empty cell allows any. Priority 1 is filled before priority 2, and orders of equal priority are filled as they're listed.
 
@@ -39,6 +39,34 @@ Weeks are ISO weeks, such as `2027-W02`. An order's `weeks` may be a range, such
 That last slice is full in the plan, but `sleep` can move elsewhere, so 10,000 of it can still be sold. Audiences compete for the same spare plays, so don't add up their answers. `--show` and `--country` can be repeated, but a second `--weeks` is refused. With no option, the answer is for everyone.
 
 The exit code is 0 even if orders are short, 2 for bad input, and 3 if the output couldn't be written.
+
+### Pacing
+
+To spread an order over its weeks, put `even` in its `pacing` cell, or add a *leeway* of a whole percentage from 0 to 1000, as in `even+25%`. An empty cell means unpaced, and any other text is refused. The heading has to be exactly `pacing`, since other columns are ignored.
+
+- A paced order's *flight* is every calendar week in its `weeks`, forecast or not. It has to have from 1 to 104.
+- A week's *goal* is the order's plays divided by the number of weeks, with the odd plays going one each to the earliest weeks.
+- A week's *ceiling* is its goal plus the leeway's percentage of it, rounded down. So a week with a goal of 0 gets nothing.
+
+In its turn, a paced order gets as much as it can of each goal, earliest week first. Then it makes up what it lacks with *catch-up* plays, up to the ceilings, taking the earliest spare plays first. In both steps it moves other orders aside. It's short only if its total is.
+
+In example/paced/, three weeks have 200, 40 and 200 plays, and `tea` wants 300 at `even+50%`. `behind` is what a week lacks of its goal:
+
+    $ tmp/main pacing example/paced
+    order,week,goal,planned,behind
+    tea,2027-W01,100,150,0
+    tea,2027-W02,100,40,60
+    tea,2027-W03,100,110,0
+
+Once served, a paced order keeps its total, and what it got toward each goal. It still moves between shows and countries within a week, and its catch-up plays move between weeks too. So the first week has 50 spare plays, and 40 more that `tea` could move to the third:
+
+    $ tmp/main sellable example/paced --weeks 2027-W01
+    90
+
+With `--even`, the answer is the largest order with plain `even` over `--weeks` that would be filled completely if it were served last. One week that's sold out, or not forecast, holds it below the number of weeks. Here a second play would be the second week's goal:
+
+    $ tmp/main sellable example/paced --even --weeks 2027-W01..2027-W03
+    1
 
 ### Slips of the keyboard
 
@@ -67,11 +95,15 @@ The library is src/commitments/, and does no input or output. example/demo.stet 
 | Call | Gives |
 |-|-|
 | `Forecast(episodes, downloads)` | the plays of each slice, or fails with a `ForecastError` |
-| `Plan(forecast, orders)` | the plan, or fails with `RepeatedOrder` |
+| `Plan(forecast, orders)` | the plan, or fails with `RepeatedOrder` or `UnpaceableOrder` |
 | `plan.deliveries()` | each slice, with the orders that get its plays |
 | `plan.shortfalls()` | the orders that are short, and by how much |
+| `plan.paces()` | for each order, the weeks of its flight against their goals |
 | `plan.sellable(target)` | the most that a new order could get at no signed order's cost |
+| `plan.sellable_evenly(target)` | the largest even order that could be filled at no such cost, or fails with `UnpaceableTarget` |
 | `forecast.unknown_names(targets)` | the shows, countries and weeks that may be mistyped |
+
+To pace an `Order`, give it `pacing: Pacing { leeway: 25 }`. An order or a target is *unpaceable* if it has no weeks, or more than 104.
 
 ## What's proved
 
@@ -79,7 +111,7 @@ These hold for all inputs. All but the last are about the library.
 
 **It always answers.** Each call in the table above ends and doesn't crash, given enough memory. The proof doesn't say how soon.
 - A forecast is refused exactly if it repeats an episode, repeats an episode's row for a slice, names an episode that isn't listed, or comes to more than 2^63 - 1 plays.
-- Orders are refused exactly if two have the same id.
+- Orders are refused exactly if two have the same id, or a paced one is unpaceable. `sellable_evenly` refuses exactly the targets that are.
 - A refusal's reason is true of the input, and of the episode, row or id that it names.
 
 **The forecast.**
@@ -87,43 +119,58 @@ These hold for all inputs. All but the last are about the library.
 - Slices come by week, then show, then country. Shuffling the episodes or the rows gives the same forecast.
 - `unknown_names` lists exactly the shows and countries that a target names and no slice has, and each target's week or range that no slice is in. It lists each once.
 
-**The plan.**
+**The plan.** Another way of delivering has to stay within the forecast, the targets and the ceilings. It *costs* an order if it lowers that order's total, or its plays toward any week's goal.
 - No slice is assigned more plays than its forecast.
 - Nobody receives plays outside their target, or more than they ordered. Counts are whole and never negative, by their type.
 - Orders are served by priority, and those of equal priority as they're listed.
-- If an order is short, every other way of delivering that gives it more gives fewer plays to an order that was served before it.
-- An order's total depends only on the forecast, the order itself and those served before it. So a later one never costs it a play.
-- When an order is served, it takes the spare plays of its target in the order of the slices. So it does each time that it's moved aside, among the slices outside the target that it's making room for.
+- A paced order's flight, goals and ceilings are as described above, and no week gets more than its ceiling.
+- If an order is short, every other way of delivering that gives it more costs an order that was served before it.
+- If a week is behind, every other way that gives it more costs such an order, or takes from the same order's earlier goals.
+- An order's total, and its plays toward each goal, depend only on the forecast, the order itself and those served before it. So a later one never costs it anything.
+- When an unpaced order or a week's goal is served, it takes the spare plays of its target in the order of the slices. So it does each time that it's moved aside, among the slices outside the target that it's making room for.
 - A slice's shares come in the order of serving, and none is empty.
 - The shortfalls are exactly the orders whose deliveries add up to less than they ordered, each with the difference.
-- What's called sellable can be delivered while every signed order keeps its planned total, and no more can.
+- `paces` has every week of every flight, in order, with its goal, the plays that the deliveries give it, and what it lacks.
+- What's called sellable can be delivered at no signed order's cost, and no more can. The same holds of what's sellable evenly, with each week getting exactly its goal.
 
 **The command** compares names by a key, their *likeness*. It never makes a forecast from episodes, or from rows of downloads, among which two spellings of a show, a country or a show's episode have the same likeness. Reading those from the files is only tested.
 
 ## What's only tested
 
-- That in the finished plan, nobody has plays past a slice of their target that has some spare. The proofs are about each move, and would allow freeing more plays than are then used.
-- That what's sellable can be signed at any priority, and costs nobody a play in the new plan.
+- That catch-up plays take the earliest spare plays first, and that in the finished plan, nobody has a play that could move to an earlier slice with some spare. The proofs about the order of slices are about each move.
+- Which years have a 53rd week.
+- That what's sellable, even or not, can be signed at any priority, and costs nobody anything in the new plan.
 - The wording of a refusal or a warning, and the order of the warnings.
 - That names have the same likeness exactly if they're the same or alike, as described above, and that a file with no alike names is accepted.
-- The rest of the command: reading and writing CSV, weeks as text, line numbers, warnings and exit codes. The library's proofs stop at the records that the library is given and returns. In the command, indexes and sums that aren't proved safe are checked at run time.
+- The rest of the command: reading and writing CSV, weeks and pacing as text, line numbers, warnings and exit codes. The library's proofs stop at the records that the library is given and returns. In the command, indexes and sums that aren't proved safe are checked at run time.
 
-The tests also compare the library with two independent models on small inputs. test/large.py audits the built command's plan, shortfalls and sellable counts for 26,000 slices and 1,000 orders.
+The tests also compare the library with three independent models on small inputs. test/large.py audits the built command's plan, shortfalls, pace and sellable counts for 26,000 slices and 1,000 orders, unpaced and then mostly paced.
 
 ## How long it takes
 
-Time grows at least with the slices times the orders, and beyond that it depends on how the orders overlap. It's slowest when many of them compete for the same nearly sold-out audiences, since each then needs many searches for room. Every command plans afresh, so `shortfalls` and `sellable` have the same work to do.
+Time grows at least with the slices times the orders, and beyond that it depends on how the orders overlap. It's slowest when many of them compete for the same nearly sold-out audiences, since each then needs many searches for room. Every command plans afresh, so `shortfalls`, `pacing` and `sellable` have the same work to do.
 
 These networks have 20 countries and 26 weeks, with a few large shows and countries and many small ones. Each order runs for 2 to 8 weeks.
 
 | Slices | Orders | Forecast sold | Orders name | Time | Memory |
 |-:|-:|-:|-|-:|-:|
-| 104,000 | 3,000 | 70% | mostly the large shows and countries | 2 s | 90 MB |
-| 104,000 | 3,000 | 105% | large and small ones alike | 3 to 9 s | 90 MB |
-| 104,000 | 3,000 | 105% | mostly the large ones | 30 to 60 s | 90 MB |
+| 104,000 | 3,000 | 70% | mostly the large shows and countries | 0.5 s | 90 MB |
+| 104,000 | 3,000 | 105% | large and small ones alike | 1 to 9 s | 90 MB |
+| 104,000 | 3,000 | 105% | mostly the large ones | 20 to 60 s | 90 MB |
 | 104,000 | 5,000 | 105% | mostly the large ones | 2 min | 100 MB |
 | 520,000 | 3,000 | 105% | mostly the large ones | 75 s | 420 MB |
 
+These are the 104,000-slice networks with every order at `even+25%`. `sellable --even` was timed for everyone over 4 and 26 weeks, and for the largest country over 26.
+
+| Orders | Forecast sold | Orders name | `plan` | `sellable --even` | Memory |
+|-:|-:|-|-:|-:|-:|
+| 3,000 | 70% | mostly the large shows and countries | 0.5 s | 0.5 to 1 s | 70 MB |
+| 3,000 | 105% | large and small ones alike | 0.6 s | 0.6 to 0.8 s | 80 MB |
+| 3,000 | 105% | mostly the large ones | 0.6 s | 0.6 s | 90 MB |
+| 5,000 | 105% | mostly the large ones | 1 s | 1 s | 110 MB |
+
+Paced orders have fewer places to move to, so the searches are shorter. With only half of its orders paced, the third row takes about 20 s. Selling a large audience is slow where many unpaced orders can move out of it, and `--even` takes several tries. With none of the second row's orders paced, the largest country over 26 weeks takes 30 s, or about a minute with `--even`.
+
 They're measurements and not limits, so another network of the same size may take longer. slow/skewed.py makes such networks, times them and audits their plans. The gate doesn't run it.
 
-Memory can grow with the slices times the orders too, since each different target keeps a list of its slices, at 8 to 16 bytes each. If the third row's orders each name a different 195 of the 200 shows, in any country and for 20 to 26 weeks, planning takes about 50 s and **3.1 GB**.
+Memory can grow with the slices times the orders too, since each different target keeps a list of its slices, at 8 to 16 bytes each. So does each paced order that has to catch up. If the third row's orders each name a different 195 of the 200 shows, in any country and for 20 to 26 weeks, planning takes about 50 s and **3.1 GB**.

@@ -1,0 +1,2 @@
+show,episode,breaks
+Morning Brief,211,1
