@@ -328,7 +328,17 @@ fn Allocation.find_room(self, needy: Size) -> Room {
 
       if is_searched[slice] { continue }
       if @stocks[slice].spare > 0 { return :chain(search.trace_back()) }
+      spec before = search
       search.meet_holders(@stocks[slice])
+
+      // Only orders that are new to the search get links, so none was in an earlier one's way.
+      prove every holder: Size, blocked: Size {
+        if search.has_link(holder, blocked) {
+          before.has_link(holder, blocked)
+            or (blocked == order and before.is_met.get(holder) == false)
+        }
+      }
+
       is_searched[slice] = true
     }
 

@@ -84,6 +84,12 @@ pub fn Search.meet_holders(edit self, stock: Stock) {
     }
   }
 
+  claim every holder: Size, blocked: Size {
+    if @has_link(holder, blocked) and (old @is_met).get(holder) == true {
+      (old self).has_link(holder, blocked)
+    }
+  }
+
   for holder, _ in stock.held {
     if @is_met[holder] { continue }
     @is_met[holder] = true
