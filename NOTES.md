@@ -1,7 +1,7 @@
 # Notes
 
 ## Open questions
-- Should a heading such as `Pacing` be refused, or warned of? For now it's ignored like any other unknown column, so its orders are unpaced. The ticket says that warnings don't change.
+- Is the `total` of `sellable --by-week` meant for quoting, or for checking the column's sum? The ticket asks for the sum of the weeks, to quote the whole run from. But weeks compete for the room that other orders can make: if three weeks have 100 plays each and an order wants 230 in any of them, each week can sell 70, and so can all three together. Quoting 210 would break rule 6. So for now `total` is what can be sold over the whole run, which is the sum whenever the sum can be sold, and less otherwise.
 
 ## Rules that must always hold
 1. No slice is assigned more plays than its forecast.
@@ -9,11 +9,13 @@
 3. Every count is whole and never negative, and nobody receives more plays than they ordered.
 4. An order is short, or a paced order's week is behind, only when no rearrangement under the ceilings could help without costing an order served before it some of its total or of its plays toward a goal. A week also yields to its own order's earlier goals.
 5. Every order that is short is reported, with exactly the plays that it lacks.
-6. What is called sellable, even or not, can be sold at no such cost to any signed order, and no more than that can.
+6. What is called sellable, even or not, can be sold at no such cost to any signed order, and no more than that can. That includes the `total` of `sellable --by-week`.
 7. No answer of the command comes from a forecast that has alike names for a show, a country or a show's episode. README.md says which names are alike.
 8. The host is warned of a target's weeks exactly when none of them is forecast.
 9. No paced order gets more in a week than that week's ceiling.
 10. Nothing is paced over no weeks or more than 104, by the command or the library.
+11. Each week's row of `sellable --by-week` agrees with `sellable` for that week alone.
+12. `sellable --by-week` lists every forecast week that was asked for once, in order, and no other week.
 
 ## Other rules
 - One download carries one play in each break, so 1,000 downloads of an episode with 3 breaks are a forecast of 3,000 plays.
@@ -21,6 +23,7 @@
 - For now there's no frequency cap.
 - Catch-up plays take all the spare plays that their ceilings allow, earliest first, before they move anyone aside.
 - `pacing` is read exactly, apart from the spaces and tabs around it, so `Even` and `even + 25%` are refused. A leeway may have leading zeros.
+- `sellable --by-week` makes one plan for the whole sheet. It's refused together with `--even`, before any file is read.
 - The times and memory in README.md are acceptable for networks of those sizes. Checks of the input mustn't add noticeably to them.
 - An order takes spare plays from the earliest week first, and within a week by the names of shows and then countries. So does one that is moved aside. The order of the forecast's rows makes no difference.
 - A plan lists its slices in that same order. A slice's orders, and the shortfalls, come by priority and then as they were listed.
@@ -33,7 +36,7 @@
 - Input is refused if it repeats an episode, an order's id, or an episode's forecast for a slice, or forecasts an episode whose breaks aren't listed.
 - The command refuses a show or a country whose name is blank or has a semicolon, in a file or an option, since no order could list it.
 - It also refuses a name, an id or an advertiser with a control character in it, other than a tab or a line break. A warning or a refusal is always one line.
-- A file has to have all of its columns but `pacing`, in any order. Other columns are ignored.
+- A file has to have all of its columns but `pacing`, in any order. Other columns are ignored, but orders.csv is refused if a heading is the same as `pacing` or alike to it, by the rules for names, and isn't `pacing` with only spaces and tabs around it. That holds even beside a real `pacing` column, or with no orders. The refusal gives the first such heading.
 - A file that's a link to somewhere outside its folder is refused.
 - The whole forecast may come to at most 2^63 - 1 plays.
 - In the output, a name that a spreadsheet would run as a formula gets a ' before it.
