@@ -42,7 +42,7 @@ The exit code is 0 even if orders are short, 2 for bad input, and 3 if the outpu
 
 ### Pacing
 
-To spread an order over its weeks, put `even` in its `pacing` cell, or add a *leeway* of a whole percentage from 0 to 1000, as in `even+25%`. An empty cell means unpaced, and any other text is refused. The heading has to be exactly `pacing`, since other columns are ignored.
+To spread an order over its weeks, put `even` in its `pacing` cell, or add a *leeway* of a whole percentage from 0 to 1000, as in `even+25%`. An empty cell means unpaced, and any other text is refused. The heading has to be exactly `pacing`. One that's [alike](#slips-of-the-keyboard), such as `Pacing`, is refused, and other unknown columns are ignored.
 
 - A paced order's *flight* is every calendar week in its `weeks`, forecast or not. It has to have from 1 to 104.
 - A week's *goal* is the order's plays divided by the number of weeks, with the odd plays going one each to the earliest weeks.
@@ -142,7 +142,7 @@ These hold for all inputs. All but the last are about the library.
 - That what's sellable, even or not, can be signed at any priority, and costs nobody anything in the new plan.
 - The wording of a refusal or a warning, and the order of the warnings.
 - That names have the same likeness exactly if they're the same or alike, as described above, and that a file with no alike names is accepted.
-- The rest of the command: reading and writing CSV, weeks and pacing as text, line numbers, warnings and exit codes. The library's proofs stop at the records that the library is given and returns. In the command, indexes and sums that aren't proved safe are checked at run time.
+- The rest of the command: reading and writing CSV, weeks and pacing as text, refusing a misspelled `pacing` heading, line numbers, warnings and exit codes. The library's proofs stop at the records that the library is given and returns. In the command, indexes and sums that aren't proved safe are checked at run time.
 
 The tests also compare the library with three independent models on small inputs. test/large.py audits the built command's plan, shortfalls, pace and sellable counts for 26,000 slices and 1,000 orders, unpaced and then mostly paced.
 

@@ -541,3 +541,30 @@ test "sellable --even needs from 1 to 104 weeks" with scenarios {
       == CommandResult { stdout: "3\n" }
   })
 }
+
+fn sign_under(heading: Str) {
+  header = "order,advertiser,priority,plays,shows,countries,weeks,{heading}\n"
+  write_file("in/orders.csv", header + "a,Acme,1,90,,,2027-W01..2027-W03,even\n")
+}
+
+test "every command refuses a misspelled pacing heading, and gives it" with scenarios {
+  command = each("plan in", "shortfalls in", "pacing in", "sellable in")
+  with_forecast(thin, () => {
+    for (heading, shown) in [
+      ("Pacing", "Pacing"),
+      ("PACING", "PACING"),
+      ("\"pacing\n\"", `pacing\x0a`),
+    ] {
+      sign_under(heading)
+      expect run_command(command)
+        == refused("in/orders.csv: the heading \"{shown}\" has to be spelled exactly \"pacing\"")
+    }
+  })
+}
+
+test "even under an unknown heading paces nothing, and gets no warning" with scenarios {
+  with_forecast(thin, () => {
+    sign_under("notes")
+    expect weekly("a") == "W01:90"
+  })
+}

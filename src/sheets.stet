@@ -5,7 +5,7 @@ import ./commitments/forecast { Downloads, Episode }
 import ./commitments/pacing { Pacing }
 import ./commitments/plan { Order }
 import ./commitments/weeks { Week, Weeks }
-import ./names { Label, Listable, Name, NameList }
+import ./names { Label, Listable, Name, NameList, likeness }
 import ./spelling { Mention, Spelling, TwoSpellings, find_alike, none_are_alike }
 
 data EpisodeRow { show: Listable, episode: Name, breaks: Count }
@@ -54,6 +54,7 @@ pub fn read_downloads(text: Str) -> List<Downloads> {
 }
 
 pub fn read_orders(text: Str) -> List<Order> {
+  refuse_misspelled_pacing(text)
   rows<OrderRow>(text).map(row => Order {
     id: row.order.text(),
     advertiser: row.advertiser.text(),
@@ -67,6 +68,28 @@ pub fn read_orders(text: Str) -> List<Order> {
     pacing: row.pacing,
   })
 }
+
+pub data MisspelledPacing { heading: Text }
+
+pub MisspelledPacing is Shown {
+  fn text(self) -> Text {
+    "the heading \"{@heading}\" has to be spelled exactly \"pacing\""
+  }
+}
+
+// The column is optional, so under another spelling it would be ignored, and nobody would be paced.
+fn refuse_misspelled_pacing(text: Str) {
+  var reader = csv.reader(text, ',')
+  if not reader.next() { return }
+  for heading in reader.row {
+    if heading.trim_chars(cell_padding) != "pacing" and likeness(heading) == "pacing" {
+      fail MisspelledPacing { heading }
+    }
+  }
+}
+
+// This is all that `trim_cells` drops from a heading.
+const cell_padding = ascii_set(" \t")
 
 const record_options = csv.RecordOptions { allow_missing: ["pacing"], trim_cells: true }
 

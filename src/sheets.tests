@@ -221,3 +221,51 @@ test "orders may have alike ids, advertisers and targets" {
   orders = read_orders(order_header + "a,Acme,1,2,News;news,US,\nA,ACME,1,2,NEWS,us,")
   expect orders.map(order => "{order.id} {order.advertiser}") == ["a Acme", "A ACME"]
 }
+
+// A sheet of one order, with more columns that each say `even`.
+fn with_headings(headings: [Str]) -> Text {
+  added = headings.map(heading => ",\"{heading}\"").join("")
+  "{order_header.trim()}{added}\na,Acme,1,2,,,2027-W01{",even".repeat(headings.size)}\n"
+}
+
+test "a heading that's the same as pacing or alike to it is refused, even beside the real one" {
+  heading =
+    each("Pacing", " PACING", "pacing\u{a0}", "\npacing", "\u{feff}pacing", "pa\u{200b}cing")
+  text = each(
+    with_headings([heading]),
+    with_headings(["pacing", heading]),
+    with_headings([heading, "pacing"]),
+    with_headings([heading, heading]),
+    "\u{feff}\n\"{heading}\",{order_header}",
+  )
+
+  expect refusal(text) == "the heading \"{heading}\" has to be spelled exactly \"pacing\""
+}
+
+test "pacing may have spaces and tabs around it, or a byte-order mark before it" {
+  expect read_orders(with_headings([each("pacing", " pacing\t")]))[0].pacing == Pacing {}
+  expect read_orders("\u{feff}pacing,{order_header}even,a,Acme,1,2,,,2027-W01")[0].pacing
+    == Pacing {}
+}
+
+test "other unknown headings are ignored, and so is Pacing in the other files" {
+  heading = each("notes", "", "pace", "pac ing", "pacing notes", "pac\u{ed}ng", "Weeks")
+  expect read_orders(with_headings([heading]))[0].pacing is none
+  expect episodes_verdict("show,episode,breaks,Pacing\nA,1,2,even") == "accepted"
+  expect downloads_verdict("show,episode,country,week,downloads,Pacing\n") == "accepted"
+}
+
+test "no space around its heading leaves an order silently unpaced" {
+  for code in 0..=0xffff {
+    space = Char.of(u32(code)) else continue
+    if not space.is_space() and space is not '\u{200b}' | '\u{2060}' | '\u{feff}' { continue }
+    for heading in ["{space}pacing", "pacing{space}"] {
+      text = with_headings([heading])
+      if space is ' ' | '\t' {
+        expect read_orders(text)[0].pacing == Pacing {}
+      } else {
+        expect read_orders(text) fails MisspelledPacing { .. }
+      }
+    }
+  }
+}
