@@ -33,4 +33,9 @@ pub fn Target.includes(self, slice: Slice) -> Bool {
   allows(@shows, slice.show) and allows(@countries, slice.country)
 }
 
+// The same shows and countries, in this week instead of the target's own.
+pub fn Target.only_in(self, week: Week) -> Target {
+  Target { ..self, weeks: Weeks { first: week, last: week } }
+}
+
 fn allows(names: [Text], name: Str) -> Bool { names.is_empty() or names.has(name) }

@@ -125,20 +125,41 @@ test "each goal and each total is the most that those before it leave" (seed: u6
   }
 }
 
+// All that a new order for the target could get at nobody's cost.
+fn harmless_sales(forecast: Forecast, plan: Plan, target: Target) -> List<Weekly> {
+  kept = winnings(plan.orders, way_of(plan))
+  newcomer = Order { id: "new", advertiser: "Acme", priority: 9, plays: 99, target }
+  every_way(forecast, plan.orders + [newcomer])
+    .filter(way => winnings(plan.orders, way) == kept)
+    .map(way => way[plan.orders.size])
+}
+
 test "what's sellable, even or not, is the most that costs nobody anything" (seed: u64) {
   var rng = random.new(seed)
   (forecast, target) = (random_forecast(edit rng), random_target(edit rng))
   orders = copy random_orders(edit rng)[..2]
   plan = Plan(forecast, orders)
-  kept = winnings(orders, way_of(plan))
-
-  newcomer = Order { id: "new", advertiser: "Acme", priority: 9, plays: 99, target }
-  harmless = every_way(forecast, orders + [newcomer])
-    .filter(way => winnings(orders, way) == kept)
-    .map(way => way[2])
+  harmless = harmless_sales(forecast, plan, target)
   even = harmless.filter(plays => plays == dealt(plays.sum(), target))
   expect harmless.map(plays => plays.sum()).max() == plan.sellable(target)
   expect even.map(plays => plays.sum()).max() == plan.sellable_evenly(target)
+}
+
+test "each week has its most, and the total is their sum unless that can't be sold" (seed: u64) {
+  var rng = random.new(seed)
+  (forecast, target) = (random_forecast(edit rng), random_target(edit rng))
+  plan = Plan(forecast, random_orders(edit rng)[..2])
+  harmless = harmless_sales(forecast, plan, target)
+  sheet = plan.sellable_by_week(target)
+  asked = target.weeks else panic("every target here has weeks")
+  expect sheet.weeks.map(row => row.week) == asked.first_weeks(week_count)
+  for row in sheet.weeks {
+    expect harmless.map(plays => plays[row.week.number - 1]).max() == row.plays
+  }
+
+  (sum, totals) = (sheet.weeks.sum(row => Int(row.plays)), harmless.map(plays => plays.sum()))
+  expect totals.max() == sheet.total
+  expect if totals.has(sum) { sheet.total == sum } else { sheet.total < sum }
 }
 
 test "what's sellable, even or not, can be signed at any priority among paced orders" (seed: u64) {

@@ -13,7 +13,7 @@ import ./promises {
   is_booking_of, is_fairly_served, is_possible, legs_are_weeks, legs_cover_target,
   no_order_exceeds_forecast, own_grid_is_possible, own_row_is_allowed, plays_in, stands_for,
 }
-import ./weeks { Week }
+import ./weeks { Week, Weeks }
 
 // A promise of plays to an advertiser. Priority 1 is higher than priority 2.
 pub data Order {
@@ -383,6 +383,34 @@ pub fn Plan.sellable(self, target: Target) -> Count {
   }
 
   trial.bookings[@orders.size].total
+}
+
+pub data SellableWeek { week: Week, plays: Count }
+
+// `total` is what can be sold over all of the weeks together. That's less than their sum if they
+// compete for the room that other orders can make.
+pub data SellableByWeek { weeks: List<SellableWeek>, total: Count }
+
+// What's sellable to `target` in each of its weeks alone, earliest first. A week is listed if the
+// forecast has it for any show or country.
+pub fn Plan.sellable_by_week(self, target: Target) -> SellableByWeek {
+  var weeks = List<SellableWeek>()
+  for week in forecast_weeks(@supplies, target.weeks) {
+    weeks.push(SellableWeek { week, plays: @sellable(target.only_in(week)) })
+  }
+
+  SellableByWeek { weeks, total: @sellable(target) }
+}
+
+fn forecast_weeks(supplies: [Supply], asked: Weeks?) -> List<Week> {
+  var weeks = List<Week>()
+  for supply in supplies {
+    week = supply.slice.week
+    if asked is some(run) and not (run.first <= week <= run.last) { continue }
+    if weeks.last() != week { weeks.push(week) }
+  }
+
+  weeks
 }
 
 pub data UnpaceableTarget {}

@@ -1,7 +1,6 @@
 import ./forecast { Downloads, Episode }
 import ./pacing { Leeway }
 import ./samples { slice_of, weeks_from }
-import ./weeks { Weeks }
 
 const anyone = Target {}
 const britain = Target { countries: ["GB"] }
@@ -263,4 +262,29 @@ test "all of the largest forecast is sellable evenly, if its odd play comes firs
   half = Int.max_value() / 2
   expect Plan(forecast_of([half, 1, half]), []).sellable_evenly(two_weeks) == Int.max_value()
   expect Plan(forecast_of([half, 0, half + 1]), []).sellable_evenly(two_weeks) == 2 * half
+}
+
+// Each week's number and plays, and then the total.
+fn Plan.sheet(self, target: Target) -> (List<(Int, Int)>, Int) {
+  sheet = @sellable_by_week(target)
+  (sheet.weeks.map(row => (Int(row.week.number), Int(row.plays))), sheet.total)
+}
+
+test "a week is listed once if any slice is in it, even with nothing for the audience" {
+  plan = Plan(forecast_of([10, 20, 0]), [])
+  expect plan.sheet(anyone) == ([(1, 30), (2, 0)], 30)
+  expect plan.sheet(Target { countries: ["US"] }) == ([(1, 20), (2, 0)], 20)
+  expect plan.sheet(Target { weeks: weeks_from(2, 9) }) == ([(2, 0)], 0)
+  expect plan.sheet(Target { weeks: weeks_from(3, 9) }) == ([], 0)
+  expect Plan(forecast_of([]), []).sheet(anyone) == ([], 0)
+}
+
+test "the total doesn't count the same room in two weeks" {
+  plan = Plan(forecast_of([100, 0, 100]), [signed_order("broad", 1, 130, anyone)])
+  expect plan.sheet(anyone) == ([(1, 70), (2, 70)], 70)
+}
+
+test "all of the largest forecast is in the total" {
+  most = Int.max_value()
+  expect Plan(forecast_of([most - 1, 0, 1]), []).sheet(anyone) == ([(1, most - 1), (2, 1)], most)
 }
