@@ -44,7 +44,8 @@ data Audience {
   countries: List<Listable>,  // only this country, or any of several
   weeks: Weeks?,              // only these weeks, as in 2027-W03 or 2027-W03..2027-W06
   even: Bool,                 // only what can be paced evenly over --weeks
-}
+  by_week: Bool,              // list each forecast week alone, and then what they can sell together
+} where not (even and by_week), "--by-week can't be used with --even"
 
 Command is cli.Cli
 
@@ -92,6 +93,10 @@ fn answer(command: Command) -> Text {
     :plan(folder) => reports.deliveries(read_plan(folder))
     :shortfalls(folder) => reports.shortfalls(read_plan(folder))
     :pacing(folder) => reports.pacing(read_plan(folder))
+    :sellable(folder, audience) if audience.by_week => {
+      target = audience.target()
+      reports.sellable_by_week(read_plan(folder, target), target)
+    }
     :sellable(folder, audience) => {
       plays = count_sellable(folder, audience) catch UnpaceableTarget(e) {
         fail BadInput { message: "--weeks: {e}" }

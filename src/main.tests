@@ -548,7 +548,7 @@ fn sign_under(heading: Str) {
 }
 
 test "every command refuses a misspelled pacing heading, and gives it" with scenarios {
-  command = each("plan in", "shortfalls in", "pacing in", "sellable in")
+  command = each("plan in", "shortfalls in", "pacing in", "sellable in", "sellable in --by-week")
   with_forecast(thin, () => {
     for (heading, shown) in [
       ("Pacing", "Pacing"),
@@ -566,5 +566,77 @@ test "even under an unknown heading paces nothing, and gets no warning" with sce
   with_forecast(thin, () => {
     sign_under("notes")
     expect weekly("a") == "W01:90"
+  })
+}
+
+// The rows of a weekly sheet that came with no warning.
+fn by_week(options: Str = "") -> List<Text> { report("sellable --by-week {options}") }
+
+test "sellable --by-week lists each week that's asked for, and their total" with scenarios {
+  with_forecast(thin, () => {
+    expect run_command("sellable in --by-week") == CommandResult {
+      stdout: "week,sellable\n2027-W01,200\n2027-W02,40\n2027-W03,200\ntotal,440\n",
+    }
+
+    expect by_week("--weeks 2027-W02") == ["2027-W02,40", "total,40"]
+  })
+}
+
+test "a week that's sold out shows 0, whether or not its orders are paced" with scenarios {
+  with_forecast(thin, () => {
+    sign(["a,1,30,,2027-W01,", "b,1,100,,2027-W02,"])
+    expect by_week() == ["2027-W01,170", "2027-W02,0", "2027-W03,200", "total,370"]
+
+    sign(["p,1,150,,2027-W01..2027-W03,even"])
+    expect by_week() == ["2027-W01,150", "2027-W02,0", "2027-W03,150", "total,300"]
+  })
+}
+
+test "a week's row counts the room that orders can make in other countries" with scenarios {
+  with_forecast([flat[0], flat[1], "GB,2027-W01,100", "GB,2027-W02,100"], () => {
+    sign(["a,1,150,,2027-W01,"])
+    expect by_week("--country GB") == ["2027-W01,50", "2027-W02,100", "total,150"]
+  })
+}
+
+test "the weeks that are listed are those with a forecast for anyone" with scenarios {
+  with_forecast(["GB,2027-W04,100", "US,2027-W02,70", "GB,2027-W03,100", "US,2026-W53,100"], () => {
+    expect by_week("--country US --weeks 2026-W52..2027-W03")
+      == ["2026-W53,100", "2027-W02,70", "2027-W03,0", "total,170"]
+    expect by_week("--weeks 0001-W01..9999-W52") == by_week()
+    expect run_command("sellable in --by-week --weeks 2072-W02")
+      == warned("week,sellable\ntotal,0\n", ["week 2072-W02"])
+  })
+}
+
+test "the total can be signed, though the sum of weeks that compete can't" with scenarios {
+  with_forecast(flat, () => {
+    sign(["b,1,230,,,"])
+    expect by_week() == ["2027-W01,70", "2027-W02,70", "2027-W03,70", "total,70"]
+
+    sign(["b,1,230,,,", "quoted,2,70,,,"])
+    expect report("shortfalls").is_empty()
+
+    sign(["b,1,230,,,", "summed,2,210,,,"])
+    expect report("shortfalls") == ["summed,Acme,210,70,140"]
+  })
+}
+
+test "sellable --by-week warns and refuses as sellable does" with scenarios {
+  options = each("--show X --country us --weeks 2072-W02", "--weeks soon", "--show ''", "")
+  added = each("", "a,A,1,5,,UK,2027-W09\n", "tea,Again,1,1,,,\n")
+  with_example(() => {
+    write_file("in/orders.csv", orders + added)
+    plain = run_command("sellable in {options}")
+    sheet = run_command("sellable in --by-week {options}")
+    expect sheet.stderr == plain.stderr and sheet.exit_code == plain.exit_code
+    expect sheet.stdout.is_empty() == plain.stdout.is_empty()
+  })
+}
+
+test "sellable --by-week can't be even" with scenarios {
+  with_forecast(thin, () => {
+    expect run_command("sellable in --by-week --even --weeks 2027-W01..2027-W03")
+      == refused("--by-week can't be used with --even (see --help)")
   })
 }

@@ -1,5 +1,6 @@
 // Writes a plan's answers as CSV.
 import csv
+import ./commitments/audience { Target }
 import ./commitments/plan { Plan }
 
 pub fn deliveries(plan: Plan) -> Text {
@@ -40,6 +41,14 @@ pub fn pacing(plan: Plan) -> Text {
     }
   }
 
+  sheet.take_text()
+}
+
+pub fn sellable_by_week(plan: Plan, target: Target) -> Text {
+  sellable = plan.sellable_by_week(target)
+  var sheet = new_sheet(["week", "sellable"])
+  for row in sellable.weeks { sheet.write_row(["{row.week}", "{row.plays}"]) }
+  sheet.write_row(["total", "{sellable.total}"])
   sheet.take_text()
 }
 
