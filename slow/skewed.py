@@ -28,6 +28,7 @@ EVEN_AUDIENCES = [
     "--weeks 2027-W01..2027-W26",
     "--weeks 2027-W01..2027-W26 --country C0",
 ]
+WEEKLY_AUDIENCES = ["--weeks 2027-W01..2027-W26", "--weeks 2027-W01..2027-W13 --country C0"]
 
 
 def pick(rng, weights, counts, favors_large):
@@ -68,6 +69,9 @@ def time_plan(label, network):
     plan, seconds = timed("plan")
     missing, _ = audit(network, plan)
     print(f"  {label}: {seconds:.1f} s, with {len(missing)} orders short", flush=True)
+    for audience in WEEKLY_AUDIENCES:
+        _, seconds = timed("sellable", "--by-week", *audience.split())
+        print(f"    sellable --by-week {audience}: {seconds:.1f} s", flush=True)
 
 
 os.environ["PROGRAM"] = os.path.abspath(os.environ.get("PROGRAM", ROOT / "tmp" / "main"))

@@ -68,6 +68,12 @@ assert run("pacing").splitlines()[1:] == [
     f"{name},{week},{goal},{planned},{max(goal - planned, 0)}" for name, week, goal, planned in paces
 ]
 
+# The weekly sheet has each week's own answer. These weeks compete, so its total is below their sum.
+sheet = {row["week"]: int(row["sellable"]) for row in rows_of(run("sellable", "--by-week"))}
+assert list(sheet) == [*WEEKS, "total"]
+assert all(sheet[week] == int(run("sellable", "--weeks", week)) for week in WEEKS)
+assert sheet["total"] == spare < sum(sheet[week] for week in WEEKS)
+
 # What's sellable evenly is filled, one play more isn't, and neither costs anyone else a play.
 even = int(run("sellable", "--even", "--show", "Show 0", "--weeks", f"{WEEKS[0]}..{WEEKS[1]}"))
 assert even > 2
