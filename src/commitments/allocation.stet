@@ -182,6 +182,19 @@ pub fn Allocation.add(edit self, take reach: Reach, wanted: Count) -> Count {
   given
 }
 
+// Removes the latest order, and frees its plays. The others stay where it moved them to.
+// `was_stuck` is `is_stuck` from before it was added.
+pub fn Allocation.remove_latest(edit self, was_stuck: [Bool]) {
+  order = was_stuck.size
+  for slice in @reaches[order] {
+    edit stock = @stocks[slice]
+    stock.release(order, stock.plays_of(order))
+  }
+
+  @reaches.truncate(order)
+  @is_stuck = copy was_stuck
+}
+
 // Adds a slice that only `order` reaches so far, and gives it all of that slice's plays.
 pub fn Allocation.add_slice(edit self, order: Size, plays: Count) {
   proved require order < @reaches.size and @total(order) + plays <= Int.max_value()

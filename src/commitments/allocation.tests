@@ -19,6 +19,15 @@ test "a broad order moves aside for a narrow one, no further than it has to" {
   expect allocation.row(0) == [3, 7] and allocation.row(1) == [7, 0]
 }
 
+test "an order that was stuck only behind the latest can move again once that's removed" {
+  var allocation = Allocation([10, 10])
+  expect allocation.add(reach([0, 1]), 12) == 12
+  was_stuck = copy allocation.is_stuck
+  expect allocation.add(reach([0]), 99) == 8
+  allocation.remove_latest(was_stuck)
+  expect allocation.row(0) == [2, 10] and allocation.add(reach([1]), 99) == 8
+}
+
 test "a long line of orders each move over by one" {
   length = 50_000
   var allocation = Allocation(List.filled(length + 1, Count(5)))

@@ -148,6 +148,14 @@ pub fn Ledger.book(edit self, legs: [Leg], wanted: Count) -> Count {
   @bookings[order].total
 }
 
+// Cancels the latest order, which is unpaced, and leaves the bookings that `original` has. Their
+// plays stay where it moved them to.
+pub fn Ledger.cancel_latest(edit self, original: Ledger) {
+  @allocation.remove_latest(original.allocation.is_stuck)
+  @owners.truncate(original.owners.size)
+  @bookings.truncate(original.bookings.size)
+}
+
 fn Ledger.add_leg(edit self, order: Size, leg: Leg) {
   proved require @is_open(order) and are_legs(@bookings[order].legs + [leg], @slice_count)
   proved require @bookings[order].total + leg.goal <= @bookings[order].wanted

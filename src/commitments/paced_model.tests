@@ -162,6 +162,19 @@ test "each week has its most, and the total is their sum unless that can't be so
   expect if totals.has(sum) { sheet.total == sum } else { sheet.total < sum }
 }
 
+test "what's tried in one week changes no other answer on the sheet" (seed: u64) {
+  var rng = random.new(seed)
+  (forecast, target) = (random_forecast(edit rng), random_target(edit rng))
+  plan = Plan(forecast, random_orders(edit rng))
+  sheet = plan.sellable_by_week(target)
+  for row in sheet.weeks {
+    alone = weeks_from(row.week.number, row.week.number)
+    expect row.plays == plan.sellable(Target { countries: copy target.countries, weeks: alone })
+  }
+
+  expect sheet.total == plan.sellable(target)
+}
+
 test "what's sellable, even or not, can be signed at any priority among paced orders" (seed: u64) {
   var rng = random.new(seed)
   (forecast, orders) = (random_forecast(edit rng), random_orders(edit rng))

@@ -394,12 +394,22 @@ pub data SellableByWeek { weeks: List<SellableWeek>, total: Count }
 // What's sellable to `target` in each of its weeks alone, earliest first. A week is listed if the
 // forecast has it for any show or country.
 pub fn Plan.sellable_by_week(self, target: Target) -> SellableByWeek {
-  var weeks = List<SellableWeek>()
+  // Gathering spare plays from many small slices can take as long as planning. So one trial is kept
+  // for the whole sheet, and each week starts with the room that was made for the one before.
+  var trial = copy @ledger, weeks = List<SellableWeek>()
   for week in forecast_weeks(@supplies, target.weeks) {
-    weeks.push(SellableWeek { week, plays: @sellable(target.only_in(week)) })
+    weeks.push(SellableWeek { week, plays: @try_selling(target.only_in(week), edit trial) })
   }
 
-  SellableByWeek { weeks, total: @sellable(target) }
+  SellableByWeek { weeks, total: @try_selling(target, edit trial) }
+}
+
+// Sells all that it can to `target` in a copy of the ledger, and then cancels the sale.
+fn Plan.try_selling(self, target: Target, edit trial: Ledger) -> Count {
+  var reaches = Reaches()
+  plays = serve(edit trial, Demand { target, plays: Int.max_value() }, @supplies, edit reaches)
+  trial.cancel_latest(@ledger)
+  plays
 }
 
 fn forecast_weeks(supplies: [Supply], asked: Weeks?) -> List<Week> {
