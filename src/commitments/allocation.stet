@@ -155,6 +155,8 @@ pub fn Allocation.add(edit self, take reach: Reach, wanted: Count) -> Count {
     if was_stuck { @is_stuck[earlier] }
   }
 
+  claim @can_go_back_to(old @is_stuck)
+
   order = @reaches.size
   @reaches.push(reach)
   @is_stuck.push(false)
@@ -166,6 +168,8 @@ pub fn Allocation.add(edit self, take reach: Reach, wanted: Count) -> Count {
 
     invariant @took_all_spare(order, old @stocks) or given == wanted
     invariant @stays_sold_out(old @stocks)
+    invariant @can_go_back_to(old @is_stuck)
+    invariant @is_stuck[order] or @is_stuck == old @is_stuck + [false]
 
     // Each pass wins at least one play, or finds that the order is stuck.
     decreases wanted - given + if @is_stuck[order] { 0 } else { 1 }
@@ -182,11 +186,37 @@ pub fn Allocation.add(edit self, take reach: Reach, wanted: Count) -> Count {
   given
 }
 
+// The orders in `was_stuck` would still be stuck without the latest one.
+pub spec fn Allocation.can_go_back_to(self, was_stuck: [Bool]) -> Bool {
+  was_stuck.size + 1 == @reaches.size and are_stuck(was_stuck, @stocks, @reaches)
+}
+
 // Removes the latest order, and frees its plays. The others stay where it moved them to.
 // `was_stuck` is `is_stuck` from before it was added.
 pub fn Allocation.remove_latest(edit self, was_stuck: [Bool]) {
+  proved require @can_go_back_to(was_stuck)
+  claim terminates
+  claim never panics
+  claim @has_capacities_of(old self) and @is_stuck == was_stuck
+  claim @reaches == (old @reaches)[..was_stuck.size]
+  claim every earlier in 0..was_stuck.size { @total(earlier) == (old self).total(earlier) }
+  claim every slice, stock in @stocks {
+    (old @reaches)[was_stuck.size].has(slice) or stock.spare == (old @stocks)[slice].spare
+  }
+
   order = was_stuck.size
-  for slice in @reaches[order] {
+  for at, slice in @reaches[order] {
+    invariant @has_capacities_of(old self) and are_stuck(was_stuck, @stocks, @reaches)
+    invariant every other: Size { other == order or @leaves_alone(other, old self) }
+    invariant every other: Size { other == order or @total(other) == (old self).total(other) }
+    invariant every number, stock in @stocks {
+      if @reaches[order][..at].has(number) {
+        stock.plays_of(order) == 0
+      } else {
+        identical(stock, (old @stocks)[number])
+      }
+    }
+
     edit stock = @stocks[slice]
     stock.release(order, stock.plays_of(order))
   }

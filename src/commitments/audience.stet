@@ -35,6 +35,9 @@ pub fn Target.includes(self, slice: Slice) -> Bool {
 
 // The same shows and countries, in this week instead of the target's own.
 pub fn Target.only_in(self, week: Week) -> Target {
+  claim result.shows == @shows and result.countries == @countries
+  claim result.weeks is some(weeks) and weeks.first == week and weeks.last == week
+
   Target { ..self, weeks: Weeks { first: week, last: week } }
 }
 

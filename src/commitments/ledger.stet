@@ -92,6 +92,7 @@ pub fn Ledger.book(edit self, legs: [Leg], wanted: Count) -> Count {
   claim @continues(old self, latest)
   claim identical(@bookings[latest].legs, legs) and @bookings[latest].wanted == wanted
   claim result == @bookings[latest].total
+  claim if legs is [leg] and leg.goal == leg.ceiling { @can_go_back_to(old self) }
   claim every rival: List<List<Count>> {
     if (old self).admits(rival, latest) {
       every leg in 0..legs.size { not @bookings[latest].is_helped_in(leg, rival[latest]) }
@@ -110,6 +111,8 @@ pub fn Ledger.book(edit self, legs: [Leg], wanted: Count) -> Count {
     invariant @continues(old self, order) and @is_open(order)
     invariant identical(@bookings[order].legs, legs[..at]) and @bookings[order].wanted == wanted
     invariant @bookings[order].total <= legs[..at].sum(done => done.goal)
+    invariant if at == 0 { @allocation.is_stuck == old @allocation.is_stuck }
+    invariant if at == 1 { @allocation.can_go_back_to(old @allocation.is_stuck) }
 
     spec before = self
     @add_leg(order, leg)
@@ -148,9 +151,33 @@ pub fn Ledger.book(edit self, legs: [Leg], wanted: Count) -> Count {
   @bookings[order].total
 }
 
+// It has the same real slices and bookings, and the same lines are stuck, but plays may have moved.
+pub spec fn Ledger.rearranges(self, original: Ledger) -> Bool {
+  @slice_count == original.slice_count
+    and identical(@bookings, original.bookings)
+    and @allocation.is_stuck == original.allocation.is_stuck
+    and every slice in 0..@slice_count {
+      @allocation.stocks[slice].capacity == original.allocation.stocks[slice].capacity
+    }
+}
+
+// It has one more order than `original`, with just one line.
+pub spec fn Ledger.can_go_back_to(self, original: Ledger) -> Bool {
+  latest = original.bookings.size
+  @continues(original, latest)
+    and @is_open(latest)
+    and @bookings[latest].legs.size == 1
+    and @allocation.can_go_back_to(original.allocation.is_stuck)
+}
+
 // Cancels the latest order, which is unpaced, and leaves the bookings that `original` has. Their
 // plays stay where it moved them to.
 pub fn Ledger.cancel_latest(edit self, original: Ledger) {
+  proved require @can_go_back_to(original)
+  claim terminates
+  claim never panics
+  claim @rearranges(original)
+
   @allocation.remove_latest(original.allocation.is_stuck)
   @owners.truncate(original.owners.size)
   @bookings.truncate(original.bookings.size)
@@ -166,6 +193,7 @@ fn Ledger.add_leg(edit self, order: Size, leg: Leg) {
   claim (old @bookings)[order].kept.is_prefix_of(@bookings[order].kept)
   claim @bookings[order].wanted == (old @bookings)[order].wanted
   claim @bookings[order].total <= (old @bookings)[order].total + leg.goal
+  claim @allocation.can_go_back_to(old @allocation.is_stuck)
 
   plays = @allocation.add(leg.reach, leg.goal)
   proof earlier_orders_stay_booked(old self, order, @allocation)

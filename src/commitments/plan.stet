@@ -13,7 +13,7 @@ import ./promises {
   is_booking_of, is_fairly_served, is_possible, legs_are_weeks, legs_cover_target,
   no_order_exceeds_forecast, own_grid_is_possible, own_row_is_allowed, plays_in, stands_for,
 }
-import ./weeks { Week, Weeks }
+import ./weeks { Week, Weeks, are_rising }
 
 // A promise of plays to an advertiser. Priority 1 is higher than priority 2.
 pub data Order {
@@ -199,6 +199,7 @@ fn serve(edit ledger: Ledger, demand: Demand, supplies: [Supply], edit reaches: 
   claim never panics
   claim has_served(ledger, old ledger, demand, supplies) and are_reaches_of(reaches, supplies)
   claim result == ledger.bookings[old ledger.bookings.size].total
+  claim if demand.quotas.is_empty() { ledger.can_go_back_to(old ledger) }
 
   spec order = ledger.bookings.size
   total = ledger.book(demand.legs(supplies, edit reaches), demand.plays)
@@ -373,15 +374,7 @@ pub fn Plan.sellable(self, target: Target) -> Count {
   }
 
   trial = @serve_last(Demand { target, plays: Int.max_value() })
-  proof trial_admits_newcomer(self, trial, Demand { target, plays: Int.max_value() })
-  prove every rival: List<List<Count>> {
-    if @admits_newcomer(rival, target) {
-      rival[@orders.size].sum() <= trial.bookings[@orders.size].total
-    }
-  } by {
-    newcomer_has_its_most(self, trial, target, rival)
-  }
-
+  proof trial_sells_the_most(self, trial, target)
   trial.bookings[@orders.size].total
 }
 
@@ -394,10 +387,23 @@ pub data SellableByWeek { weeks: List<SellableWeek>, total: Count }
 // What's sellable to `target` in each of its weeks alone, earliest first. A week is listed if the
 // forecast has it for any show or country.
 pub fn Plan.sellable_by_week(self, target: Target) -> SellableByWeek {
+  claim terminates
+  claim never panics
+  claim lists_forecast_weeks(result.weeks.map(row => row.week), @supplies, target.weeks)
+  claim every row in result.weeks { row.plays == @sellable(target.only_in(row.week)) }
+  claim result.total == @sellable(target)
+
+  // Quoting the total never costs a signed order anything.
+  claim @is_most_sellable(result.total, target)
+
   // Gathering spare plays from many small slices can take as long as planning. So one trial is kept
   // for the whole sheet, and each week starts with the room that was made for the one before.
   var trial = copy @ledger, weeks = List<SellableWeek>()
-  for week in forecast_weeks(@supplies, target.weeks) {
+  listed = forecast_weeks(@supplies, target.weeks)
+  for at, week in listed {
+    invariant trial.rearranges(@ledger) and weeks.map(row => row.week) == listed[..at]
+    invariant every row in weeks { @is_most_sellable(row.plays, target.only_in(row.week)) }
+
     weeks.push(SellableWeek { week, plays: @try_selling(target.only_in(week), edit trial) })
   }
 
@@ -406,21 +412,43 @@ pub fn Plan.sellable_by_week(self, target: Target) -> SellableByWeek {
 
 // Sells all that it can to `target` in a copy of the ledger, and then cancels the sale.
 fn Plan.try_selling(self, target: Target, edit trial: Ledger) -> Count {
+  proved require trial.rearranges(@ledger)
+  claim terminates
+  claim never panics
+  claim trial.rearranges(@ledger) and @is_most_sellable(result, target)
+
   var reaches = Reaches()
-  plays = serve(edit trial, Demand { target, plays: Int.max_value() }, @supplies, edit reaches)
+  demand = Demand { target, plays: Int.max_value() }
+  plays = serve(edit trial, demand, @supplies, edit reaches)
+  proof rearranging_changes_no_serving(trial, old trial, @ledger, demand, @supplies)
+  proof trial_sells_the_most(self, trial, target)
   trial.cancel_latest(@ledger)
   plays
 }
 
 fn forecast_weeks(supplies: [Supply], asked: Weeks?) -> List<Week> {
+  proved require are_by_week(supplies)
+  claim lists_forecast_weeks(result, supplies, asked)
+
   var weeks = List<Week>()
-  for supply in supplies {
+  for at, supply in supplies {
+    invariant lists_forecast_weeks(weeks, supplies[..at], asked)
+
     week = supply.slice.week
     if asked is some(run) and not (run.first <= week <= run.last) { continue }
     if weeks.last() != week { weeks.push(week) }
   }
 
   weeks
+}
+
+// The list has each week that's forecast and asked for, once and earliest first, and no others.
+spec fn lists_forecast_weeks(list: [Week], supplies: [Supply], asked: Weeks?) -> Bool {
+  are_rising(list) and every week: Week {
+    list.has(week)
+      == ((any supply in supplies { supply.slice.week == week })
+        and if asked is some(run) { run.covers(week) })
+  }
 }
 
 pub data UnpaceableTarget {}
@@ -485,6 +513,15 @@ spec fn Plan.admits_newcomer(self, rival: [List<Count>], target: Target) -> Bool
   is_possible(rival, @supplies, @demands + [Demand { target, plays: Int.max_value() }])
     and every order, demand in @demands {
       costs_nothing(rival[order], demand, @ledger.bookings[order], @supplies)
+    }
+}
+
+spec fn Plan.is_most_sellable(self, plays: Count, target: Target) -> Bool {
+  (any rival: List<List<Count>> {
+    @admits_newcomer(rival, target) and rival[@orders.size].sum() == plays
+  })
+    and every rival: List<List<Count>> {
+      if @admits_newcomer(rival, target) { rival[@orders.size].sum() <= plays }
     }
 }
 

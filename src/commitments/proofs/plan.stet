@@ -253,6 +253,32 @@ proof fn newcomer_has_its_most(plan: Plan, trial: Ledger, target: Target, rival:
   newcomer_is_admitted(plan, target, rival)
 }
 
+proof fn trial_sells_the_most(plan: Plan, trial: Ledger, target: Target) {
+  require has_served(trial, plan.ledger, Demand { target, plays: Int.max_value() }, plan.supplies)
+  claim plan.is_most_sellable(trial.bookings[plan.orders.size].total, target)
+
+  trial_admits_newcomer(plan, trial, Demand { target, plays: Int.max_value() })
+  prove every rival: List<List<Count>> {
+    if plan.admits_newcomer(rival, target) {
+      rival[plan.orders.size].sum() <= trial.bookings[plan.orders.size].total
+    }
+  } by {
+    newcomer_has_its_most(plan, trial, target, rival)
+  }
+}
+
+// The rivals that a ledger admits depend on its promises, and not on where its plays lie.
+proof fn rearranging_changes_no_serving(
+  after: Ledger,
+  before: Ledger,
+  original: Ledger,
+  demand: Demand,
+  supplies: [Supply],
+) {
+  require before.rearranges(original), has_served(after, before, demand, supplies)
+  claim has_served(after, original, demand, supplies)
+}
+
 proof fn full_trial_can_be_sold(plan: Plan, trial: Ledger, demand: Demand, flight: [Week]) {
   spec booking = trial.bookings[plan.orders.size]
 
