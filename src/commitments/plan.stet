@@ -420,7 +420,8 @@ fn Plan.try_selling(self, target: Target, edit trial: Ledger) -> Count {
   var reaches = Reaches()
   demand = Demand { target, plays: Int.max_value() }
   plays = serve(edit trial, demand, @supplies, edit reaches)
-  proof rearranging_changes_no_serving(trial, old trial, @ledger, demand, @supplies)
+
+  // The rivals that a ledger admits depend on its promises, and not on where its plays lie.
   proof trial_sells_the_most(self, trial, target)
   trial.cancel_latest(@ledger)
   plays

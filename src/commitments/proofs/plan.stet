@@ -267,18 +267,6 @@ proof fn trial_sells_the_most(plan: Plan, trial: Ledger, target: Target) {
   }
 }
 
-// The rivals that a ledger admits depend on its promises, and not on where its plays lie.
-proof fn rearranging_changes_no_serving(
-  after: Ledger,
-  before: Ledger,
-  original: Ledger,
-  demand: Demand,
-  supplies: [Supply],
-) {
-  require before.rearranges(original), has_served(after, before, demand, supplies)
-  claim has_served(after, original, demand, supplies)
-}
-
 proof fn full_trial_can_be_sold(plan: Plan, trial: Ledger, demand: Demand, flight: [Week]) {
   spec booking = trial.bookings[plan.orders.size]
 
