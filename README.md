@@ -40,6 +40,24 @@ That last slice is full in the plan, but `sleep` can move elsewhere, so 10,000 o
 
 The exit code is 0 even if orders are short, 2 for bad input, and 3 if the output couldn't be written.
 
+### Week by week
+
+`sellable --by-week` lists what's open in each week, earliest first. It takes `--show`, `--country` and `--weeks`, but not `--even`. A week is listed if the forecast has any row in it, for any show or country, and its number is what `sellable` prints for that week alone.
+
+    $ tmp/main sellable example --by-week --show 'Cold Cases'
+    week,sellable
+    2027-W02,10000
+    2027-W03,0
+    total,10000
+
+`total` is what you can quote for the whole run, and is what `sellable` prints without `--by-week`. It's the sum of the weeks whenever that much can be sold. **It's less than their sum when they compete for the same room.** Here `sleep` can move out of either week, but only into the other, so 15,000 can be sold in one or the other, and not in both:
+
+    $ tmp/main sellable example --by-week
+    week,sellable
+    2027-W02,15000
+    2027-W03,15000
+    total,15000
+
 ### Pacing
 
 To spread an order over its weeks, put `even` in its `pacing` cell, or add a *leeway* of a whole percentage from 0 to 1000, as in `even+25%`. An empty cell means unpaced, and any other text is refused. The heading has to be exactly `pacing`. One that's [alike](#slips-of-the-keyboard), such as `Pacing`, is refused, and other unknown columns are ignored.
@@ -100,6 +118,7 @@ The library is src/commitments/, and does no input or output. example/demo.stet 
 | `plan.shortfalls()` | the orders that are short, and by how much |
 | `plan.paces()` | for each order, the weeks of its flight against their goals |
 | `plan.sellable(target)` | the most that a new order could get at no signed order's cost |
+| `plan.sellable_by_week(target)` | its `weeks`, each with what's sellable in it alone, and the `total` that's sellable in them together |
 | `plan.sellable_evenly(target)` | the largest even order that could be filled at no such cost, or fails with `UnpaceableTarget` |
 | `forecast.unknown_names(targets)` | the shows, countries and weeks that may be mistyped |
 
@@ -132,6 +151,7 @@ These hold for all inputs. All but the last are about the library.
 - The shortfalls are exactly the orders whose deliveries add up to less than they ordered, each with the difference.
 - `paces` has every week of every flight, in order, with its goal, the plays that the deliveries give it, and what it lacks.
 - What's called sellable can be delivered at no signed order's cost, and no more can. The same holds of what's sellable evenly, with each week getting exactly its goal.
+- `sellable_by_week` lists each forecast week that was asked for once, earliest first, and no other. Each has what `sellable` gives for that week alone, and the total is what it gives for the whole target.
 
 **The command** compares names by a key, their *likeness*. It never makes a forecast from episodes, or from rows of downloads, among which two spellings of a show, a country or a show's episode have the same likeness. Reading those from the files is only tested.
 
@@ -140,11 +160,12 @@ These hold for all inputs. All but the last are about the library.
 - That catch-up plays take the earliest spare plays first, and that in the finished plan, nobody has a play that could move to an earlier slice with some spare. The proofs about the order of slices are about each move.
 - Which years have a 53rd week.
 - That what's sellable, even or not, can be signed at any priority, and costs nobody anything in the new plan.
+- That the weekly sheet's total is never more than the sum of its weeks, and so is that sum whenever the sum can be sold.
 - The wording of a refusal or a warning, and the order of the warnings.
 - That names have the same likeness exactly if they're the same or alike, as described above, and that a file with no alike names is accepted.
 - The rest of the command: reading and writing CSV, weeks and pacing as text, refusing a misspelled `pacing` heading, line numbers, warnings and exit codes. The library's proofs stop at the records that the library is given and returns. In the command, indexes and sums that aren't proved safe are checked at run time.
 
-The tests also compare the library with three independent models on small inputs. test/large.py audits the built command's plan, shortfalls, pace and sellable counts for 26,000 slices and 1,000 orders, unpaced and then mostly paced.
+The tests also compare the library with three independent models on small inputs. test/large.py audits the built command's plan, shortfalls, pace, sellable counts and weekly sheet for 26,000 slices and 1,000 orders, unpaced and then mostly paced.
 
 ## How long it takes
 
@@ -170,6 +191,16 @@ These are the 104,000-slice networks with every order at `even+25%`. `sellable -
 | 5,000 | 105% | mostly the large ones | 1 s | 1 s | 110 MB |
 
 Paced orders have fewer places to move to, so the searches are shorter. With only half of its orders paced, the third row takes about 20 s. Selling a large audience is slow where many unpaced orders can move out of it, and `--even` takes several tries. With none of the second row's orders paced, the largest country over 26 weeks takes 30 s, or about a minute with `--even`.
+
+`sellable --by-week` plans once, and each week starts from the room that was made for the one before. These are the 104,000-slice networks with 3,000 unpaced orders, timed in a later run in which `plan` was slower too. The sheet takes no more memory than `plan`, and with every order paced, it adds under half a second.
+
+| Forecast sold | Orders name | `plan` | Everyone, 26 weeks | Largest country, 13 weeks | Largest country, 26 weeks |
+|-:|-|-:|-:|-:|-:|
+| 70% | mostly the large shows and countries | 1 s | 8 s | 1.5 s | 2.5 s |
+| 105% | large and small ones alike | 2.5 s | 7 s | 17 s | 53 s |
+| 105% | mostly the large ones | 36 s | 66 s | 67 s | 74 s |
+
+Nearly all of the 53 s goes on `total`, and `sellable` takes as long for that audience.
 
 They're measurements and not limits, so another network of the same size may take longer. slow/skewed.py makes such networks, times them and audits their plans. The gate doesn't run it.
 
