@@ -138,7 +138,7 @@ These hold for all inputs. All but the last are about the library.
 - Slices come by week, then show, then country. Shuffling the episodes or the rows gives the same forecast.
 - `unknown_names` lists exactly the shows and countries that a target names and no slice has, and each target's week or range that no slice is in. It lists each once.
 
-**The plan.** Another way of delivering has to stay within the forecast, the targets and the ceilings. It *costs* an order if it lowers that order's total, or its plays toward any week's goal.
+**The plan.** Some of these rules compare the plan with every other way of delivering that stays within the forecast, the targets and the ceilings. Such a way *costs* an order if it lowers that order's total, or its plays toward any week's goal. Moving its plays to another show or country, or its catch-up plays to another week, isn't a cost.
 - No slice is assigned more plays than its forecast.
 - Nobody receives plays outside their target, or more than they ordered. Counts are whole and never negative, by their type.
 - Orders are served by priority, and those of equal priority as they're listed.
@@ -146,18 +146,21 @@ These hold for all inputs. All but the last are about the library.
 - If an order is short, every other way of delivering that gives it more costs an order that was served before it.
 - If a week is behind, every other way that gives it more costs such an order, or takes from the same order's earlier goals.
 - An order's total, and its plays toward each goal, depend only on the forecast, the order itself and those served before it. So a later one never costs it anything.
-- When an unpaced order or a week's goal is served, it takes the spare plays of its target in the order of the slices. So it does each time that it's moved aside, among the slices outside the target that it's making room for.
+- An unpaced order, or a week's goal, takes the earliest slices that have spare plays. When it's moved aside, it goes to the earliest spare plays that are out of the way. This is proved of each step, and only tested of the finished plan.
 - A slice's shares come in the order of serving, and none is empty.
 - The shortfalls are exactly the orders whose deliveries add up to less than they ordered, each with the difference.
 - `paces` has every week of every flight, in order, with its goal, the plays that the deliveries give it, and what it lacks.
-- What's called sellable can be delivered at no signed order's cost, and no more can. The same holds of what's sellable evenly, with each week getting exactly its goal.
-- `sellable_by_week` lists each forecast week that was asked for once, earliest first, and no other. Each has what `sellable` gives for that week alone, and the total is what it gives for the whole target.
 
-**The command** compares names by a key, their *likeness*. It never makes a forecast from episodes, or from rows of downloads, among which two spellings of a show, a country or a show's episode have the same likeness. Reading those from the files is only tested.
+**What's sellable.** Each number holds for one new order. Selling one audience or week can lower what's left of another.
+- What's called sellable can be delivered at no signed order's cost, and no more can. The same holds of what's sellable evenly, with each week getting exactly its goal.
+- `sellable_by_week` lists each forecast week that was asked for once, earliest first, and no other.
+- A week's number is what `sellable` gives for that week alone. The total is what `sellable` gives for all of those weeks together, which can be less than their sum.
+
+**The command** compares names by their *likeness*, which is what's left without the differences of case, spaces and encoding [described above](#slips-of-the-keyboard). It never makes a forecast if two spellings of a show, a country or a show's episode have the same likeness, among its episodes or among its rows of downloads. Working out a likeness, and reading the files, are only tested.
 
 ## What's only tested
 
-- That catch-up plays take the earliest spare plays first, and that in the finished plan, nobody has a play that could move to an earlier slice with some spare. The proofs about the order of slices are about each move.
+- That catch-up plays take the earliest spare plays first, and that in the finished plan, nobody has a play that could move to an earlier slice with some spare.
 - Which years have a 53rd week.
 - That what's sellable, even or not, can be signed at any priority, and costs nobody anything in the new plan.
 - That the weekly sheet's total is never more than the sum of its weeks, and so is that sum whenever the sum can be sold.
