@@ -640,3 +640,56 @@ test "sellable --by-week can't be even" with scenarios {
       == refused("--by-week can't be used with --even (see --help)")
   })
 }
+
+const every_command: List<Text> = ["plan in", "shortfalls in", "pacing in", "sellable in"]
+
+// The heading goes on with `more`.
+fn write_orders(rows: [Str], more: Str = "", line_end: Str = "\n") {
+  heading = "order,advertiser,priority,plays,shows,countries,weeks{more}"
+  write_file("in/orders.csv", heading + line_end + rows.map(row => row + line_end).join(""))
+}
+
+fn refused_for_dittos(file: Str, line: Int) -> CommandResult {
+  refused(
+    "in/{file}: a cell has a line break, and begins or ends with a comma, as if ditto marks (\") "
+      + "had joined two rows, on line {line}"
+  )
+}
+
+test "ditto marks for two orders' advertiser are refused" with scenarios {
+  with_forecast(thin, () => {
+    write_orders(["a,Acme,1,100,,,", `b,",1,100,,,`, `c,",1,100,,,`])
+    for command in every_command {
+      expect run_command(command) == refused_for_dittos("orders.csv", 3)
+    }
+
+    write_orders(["a,Acme,1,100,,,", "b,Acme,1,100,,,", "c,Acme,1,100,,,"])
+    expect run_command("sellable in") == CommandResult { stdout: "140\n" }
+  })
+}
+
+test "so are ditto marks in a column of notes" with scenarios {
+  rows = ["a,Acme,1,100,,,,hi", `b,Acme,1,100,,,,"`, `c,Acme,1,100,,,,"`]
+  with_forecast(thin, () => {
+    write_orders(rows, ",notes", each("\n", "\r\n"))
+    for command in every_command {
+      expect run_command(command) == refused_for_dittos("orders.csv", 3)
+    }
+  })
+}
+
+test "so are ditto marks in the forecast" with scenarios {
+  with_forecast([thin[0], `",2027-W02,40`, `",2027-W03,200`], () => {
+    for command in every_command {
+      expect run_command(command) == refused_for_dittos("forecast.csv", 3)
+    }
+  })
+}
+
+test "other cells may have commas and line breaks" with scenarios {
+  rows = ["a,\"Acme,\nInc.\",1,100,,,,\"Call Monday,\nor Tuesday\"", `b,"Bolt,",1,100,,,,`]
+  with_forecast(thin, () => {
+    write_orders(rows, ",notes")
+    expect run_command("sellable in") == CommandResult { stdout: "240\n" }
+  })
+}
