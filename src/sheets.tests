@@ -269,3 +269,86 @@ test "no space around its heading leaves an order silently unpaced" {
     }
   }
 }
+
+// Any of the three files can be read from these columns, and each ignores some of them.
+const all_columns: List<(Text, Text)> = [
+  ("first", "x"),
+  ("show", "S"),
+  ("episode", "1"),
+  ("breaks", "1"),
+  ("country", "US"),
+  ("week", "2027-W01"),
+  ("downloads", "9"),
+  ("order", "a"),
+  ("advertiser", "Acme"),
+  ("priority", "1"),
+  ("plays", "9"),
+  ("shows", ""),
+  ("countries", "US"),
+  ("weeks", ""),
+  ("last", "x"),
+]
+
+// A heading and some good rows, with the cells that `typed` gives by row and column.
+fn sheet_with(row_count: Size, line_end: Str, typed: fn(Int, Int) -> Text?) -> Text {
+  rows = List.filled_by(row_count + 1, row => {
+    List.filled_by(all_columns.size, column => {
+      typed(row, column) else if row == 0 { all_columns[column].0 } else { all_columns[column].1 }
+    })
+  })
+
+  rows.map(cells => cells.join(",") + line_end).join("")
+}
+
+// For each of the three files, how many rows are read from the text, or why it's refused.
+fn readings(text: Str) -> [Text; 3] {
+  [
+    "{read_episodes(text).size} rows" catch e { "{e}" },
+    "{read_downloads(text).size} rows" catch e { "{e}" },
+    "{read_orders(text).size} rows" catch e { "{e}" },
+  ]
+}
+
+test "wherever two ditto marks are typed, the file is refused or all of its rows are read" {
+  (ditto, line_end) = each((`"`, "\n"), (`" `, "\r\n"))
+  for first in 0..4 * all_columns.size {
+    for second in 0..first {
+      text = sheet_with(3, line_end, (row, column) => {
+        if [first, second].has(row * all_columns.size + column) { copy ditto } else { none }
+      })
+
+      expect readings(text).all(reading => reading == "3 rows" or not reading.ends_with(" rows"))
+    }
+  }
+}
+
+table Piece | spelling: Str {
+  comma     | ","
+  lf        | "\n"
+  crlf      | "\r\n"
+  space     | " "
+  tab       | "\t"
+  letter    | "x"
+  quote     | `""`
+}
+
+test "a cell is taken for dittos exactly if it has a line break, and a comma at an end" (
+  pieces: [Piece],
+  at: u8,
+) {
+  (row, column) = (at % 3, at / 3 % 15)
+  cell = "\"{pieces.map(piece => copy piece.spelling).join("")}\""
+
+  // The first heading puts every later row one line further down.
+  text = sheet_with(2, "\n", (r, c) => {
+    if r == row and c == column { copy cell } else if r + c == 0 { "\"two\nlines\"" } else { none }
+  })
+
+  seen = pieces.filter(piece => piece is not :space | :tab)
+  is_ditto =
+    seen.any(piece => piece is :lf | :crlf) and (seen.first() == :comma or seen.last() == :comma)
+  for reading in readings(text) {
+    expect reading.contains("ditto marks") == is_ditto
+    expect not is_ditto or reading.ends_with("on line {if row == 0 { 1 } else { row + 2 }}")
+  }
+}
