@@ -16,6 +16,7 @@
 10. Nothing is paced over no weeks or more than 104, by the command or the library.
 11. Each week's row of `sellable --by-week` agrees with `sellable` for that week alone.
 12. `sellable --by-week` lists every forecast week that was asked for once, in order, and no other week.
+13. No row disappears into another because of ditto marks. README.md says which cells are refused for that.
 
 ## Other rules
 - One download carries one play in each break, so 1,000 downloads of an episode with 3 breaks are a forecast of 3,000 plays.
@@ -37,6 +38,7 @@
 - The command refuses a show or a country whose name is blank or has a semicolon, in a file or an option, since no order could list it.
 - It also refuses a name, an id or an advertiser with a control character in it, other than a tab or a line break. A warning or a refusal is always one line.
 - A file has to have all of its columns but `pacing`, in any order. Other columns are ignored, but orders.csv is refused if a heading is the same as `pacing` or alike to it, by the rules for names, and isn't `pacing` with only spaces and tabs around it. That holds even beside a real `pacing` column, or with no orders. The refusal gives the first such heading.
+- In looking for ditto marks, a line break is LF or CR LF, and headings are cells too. Dittos are reported ahead of a file's bad cells and missing columns.
 - A file that's a link to somewhere outside its folder is refused.
 - The whole forecast may come to at most 2^63 - 1 plays.
 - In the output, a name that a spreadsheet would run as a formula gets a ' before it.

@@ -88,6 +88,8 @@ With `--even`, the answer is the largest order with plain `even` over `--weeks` 
 
 ### Slips of the keyboard
 
+Don't type `"` for "the same as above". In CSV, two ditto marks quote everything between them, so one row would vanish into another. In any column of any file, even an ignored one, a cell is refused if it has a line break in it and begins or ends with a comma, leaving aside spaces and tabs at its ends. The refusal gives the line on which that cell's row starts. Other cells may have commas and line breaks, so **other stray quotes may go unnoticed.**
+
 A name that's spelled two ways could sell the same listeners twice. So every command refuses a folder whose episodes.csv or forecast.csv has *alike* names for two shows, two countries or two episodes of one show, even if no row is repeated:
 
     commitments: example/forecast.csv: the country "US" on line 2 is also spelled "us" on line 9

@@ -88,12 +88,40 @@ fn refuse_misspelled_pacing(text: Str) {
   }
 }
 
-// This is all that `trim_cells` drops from a heading.
+// This is all that `trim_cells` drops from a cell or a heading.
 const cell_padding = ascii_set(" \t")
 
 const record_options = csv.RecordOptions { allow_missing: ["pacing"], trim_cells: true }
 
-fn rows<Row: csv.Csv + Owned>(text: Str) -> List<Row> { csv.decode<Row>(text, ',', record_options) }
+fn rows<Row: csv.Csv + Owned>(text: Str) -> List<Row> {
+  refuse_ditto_marks(text)
+  csv.decode<Row>(text, ',', record_options)
+}
+
+pub data DittoMarks { line: Size }
+
+pub DittoMarks is Shown {
+  fn text(self) -> Text {
+    "a cell has a line break, and begins or ends with a comma, as if ditto marks (\") had joined "
+      + "two rows, on line {@line}"
+  }
+}
+
+// To CSV, two ditto marks are the quotes of one cell, which swallows all that lies between them.
+fn refuse_ditto_marks(text: Str) {
+  if not text.has('"') { return }
+  var reader = csv.reader(text, ',')
+
+  // Bad CSV is left to the decoder, which may have an earlier fault to report.
+  while reader.next() catch _ { false } {
+    if reader.row.any(is_between_dittos) { fail DittoMarks { line: reader.line } }
+  }
+}
+
+fn is_between_dittos(cell: Text) -> Bool {
+  trimmed = cell.trim_chars(cell_padding)
+  (trimmed.starts_with(",") or trimmed.ends_with(",")) and trimmed.has('\n')
+}
 
 // There's one mention for each of the text's `rows`.
 fn refuse_alike<Row: csv.Csv + Owned>(text: Str, mentions: [Mention]) {
