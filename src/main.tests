@@ -693,3 +693,25 @@ test "other cells may have commas and line breaks" with scenarios {
     expect run_command("sellable in") == CommandResult { stdout: "240\n" }
   })
 }
+
+test "unknown columns are ignored though their headings repeat" with scenarios {
+  with_forecast(thin, () => {
+    write_orders(["a,A,1,90,,,2027-W01..2027-W03,x,even,y"], ",notes,pacing,notes")
+    expect weekly("a") == "W01:30 W02:30 W03:30"
+
+    rows = thin.map(row => "S,1,{row},x,y\n").join("")
+    write_file("in/forecast.csv", "show,episode,country,week,downloads,source,source\n{rows}")
+    expect weekly("a") == "W01:30 W02:30 W03:30"
+  })
+}
+
+test "a column that's used is refused by its heading if it's there twice" with scenarios {
+  heading = each("plays", "pacing")
+  with_forecast(thin, () => {
+    write_orders(["a,A,1,90,,,2027-W01..2027-W03,x,even,y"], ",{heading},pacing,notes")
+    for command in every_command {
+      expect run_command(command)
+        == refused("in/orders.csv: two columns have the heading \"{heading}\", on line 1")
+    }
+  })
+}
