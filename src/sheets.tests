@@ -352,3 +352,47 @@ test "a cell is taken for dittos exactly if it has a line break, and a comma at 
     expect not is_ditto or reading.ends_with("on line {if row == 0 { 1 } else { row + 2 }}")
   }
 }
+
+table Heading | spelling: Str {
+  notes       | "notes"
+  blank       | ""
+  space       | " "
+  broken      | "\"two\nlines\""
+  show        | "show"
+  breaks      | "breaks"
+  week        | "week"
+  plays       | "plays"
+  padded      | " plays\t"
+  pacing      | "pacing"
+}
+
+test "more columns are refused exactly if one that's used is there twice" (
+  added: [Heading],
+  has_rows: Bool,
+) {
+  row_count = if has_rows { 2 } else { 0 }
+  lines = sheet_with(row_count, "\n", (_, _) => none).lines().map(line => copy line)
+  text = [lines[0] + added.map(heading => ",{heading.spelling}").join("")]
+    + lines[1..].map(line => line + ",".repeat(added.size))
+
+  headings = all_columns.map(column => column.0) + added.map(each => copy each.spelling.trim())
+  used: List<List<Text>> = [["show", "breaks"], ["show", "week"], ["plays", "pacing"]]
+  for file, reading in readings(text.join("\n")) {
+    twice = used[file].filter(name => headings.count(heading => heading == name) > 1)
+    expect if twice.is_empty() {
+      reading == "{row_count} rows"
+    } else {
+      twice.any(name => reading == "two columns have the heading \"{name}\", on line 1")
+    }
+  }
+}
+
+test "repeated unknown headings change no other refusal, and put no limit on a row" {
+  heading = "show,note,episode,note,breaks\n"
+  expect episodes_verdict(heading + "A,,1,,2\n\n,,,,\n , ,\t,,\na,,2,,2")
+    == `the show "A" on line 2 is also spelled "a" on line 6`
+  expect episodes_verdict(heading + "A,,1,,x") == "breaks: must be a whole number, on line 2"
+  expect episodes_verdict(heading + "A,,1,2")
+    == "a row has a different number of cells than the header, on line 2"
+  expect episodes_verdict(heading + "A,,1,{"x".repeat(2 << 20)},2") == "accepted"
+}
