@@ -1,7 +1,7 @@
 # Notes
 
 ## Open questions
-- Is the `total` of `sellable --by-week` meant for quoting, or for checking the column's sum? The ticket asks for the sum of the weeks, to quote the whole run from. But weeks compete for the room that other orders can make: if three weeks have 100 plays each and an order wants 230 in any of them, each week can sell 70, and so can all three together. Quoting 210 would break rule 6. So for now `total` is what can be sold over the whole run, which is the sum whenever the sum can be sold, and less otherwise.
+- Should a cell also be refused if it has a line break at each end? A `"` at the end of one line and another at the start of a later one make such a cell, and it needn't begin or end with a comma. The file is then nearly always refused for its number of cells. But rows can still be lost, against rule 13, if the first `"` is the last heading, or if more of them in the same rows make the number come out right. For now such a cell is read, since the ticket says that other cells are.
 
 ## Rules that must always hold
 1. No slice is assigned more plays than its forecast.
@@ -37,7 +37,7 @@
 - Input is refused if it repeats an episode, an order's id, or an episode's forecast for a slice, or forecasts an episode whose breaks aren't listed.
 - The command refuses a show or a country whose name is blank or has a semicolon, in a file or an option, since no order could list it.
 - It also refuses a name, an id or an advertiser with a control character in it, other than a tab or a line break. A warning or a refusal is always one line.
-- A file has to have all of its columns but `pacing`, in any order. Other columns are ignored, but orders.csv is refused if a heading is the same as `pacing` or alike to it, by the rules for names, and isn't `pacing` with only spaces and tabs around it. That holds even beside a real `pacing` column, or with no orders. The refusal gives the first such heading.
+- A file has to have all of its columns but `pacing`, in any order. One that's used, `pacing` included, is refused by its heading if it's there twice, leaving aside the spaces and tabs around it, and even if there are no rows. Other columns are ignored however often their headings repeat, but orders.csv is refused if a heading is the same as `pacing` or alike to it, by the rules for names, and isn't `pacing` with only spaces and tabs around it. That holds even beside a real `pacing` column, or with no orders. The refusal gives the first such heading.
 - In looking for ditto marks, a line break is LF or CR LF, and headings are cells too. Dittos are reported ahead of a file's bad cells and missing columns.
 - A file that's a link to somewhere outside its folder is refused.
 - The whole forecast may come to at most 2^63 - 1 plays.

@@ -29,11 +29,8 @@ OrderRow is csv.Csv
 pub fn read_episodes(text: Str) -> List<Episode> {
   episodes = rows<EpisodeRow>(text)
     .map(row => Episode { show: row.show.text(), name: row.episode.text(), breaks: row.breaks })
-  refuse_alike<EpisodeRow>(text, episodes.map(episode => Mention.show(episode.show)))
-  refuse_alike<EpisodeRow>(
-    text,
-    episodes.map(episode => Mention.episode(episode.show, episode.name)),
-  )
+  refuse_alike(text, episodes.map(episode => Mention.show(episode.show)))
+  refuse_alike(text, episodes.map(episode => Mention.episode(episode.show, episode.name)))
   episodes
 }
 
@@ -44,12 +41,9 @@ pub fn read_downloads(text: Str) -> List<Downloads> {
     count: row.downloads,
   })
 
-  refuse_alike<ForecastRow>(text, downloads.map(row => Mention.show(row.slice.show)))
-  refuse_alike<ForecastRow>(text, downloads.map(row => Mention.country(row.slice.country)))
-  refuse_alike<ForecastRow>(
-    text,
-    downloads.map(row => Mention.episode(row.slice.show, row.episode)),
-  )
+  refuse_alike(text, downloads.map(row => Mention.show(row.slice.show)))
+  refuse_alike(text, downloads.map(row => Mention.country(row.slice.country)))
+  refuse_alike(text, downloads.map(row => Mention.episode(row.slice.show, row.episode)))
   downloads
 }
 
@@ -95,7 +89,34 @@ const record_options = csv.RecordOptions { allow_missing: ["pacing"], trim_cells
 
 fn rows<Row: csv.Csv + Owned>(text: Str) -> List<Row> {
   refuse_ditto_marks(text)
-  csv.decode<Row>(text, ',', record_options)
+  refuse_repeated_column(text, csv.column_names<Row>())
+  csv.decode<Row>(text, ',', record_options) catch csv.ParseError { kind: :duplicate_column, .. } {
+    // The repeated headings are of ignored columns. Only this slower decoder allows them.
+    csv.decode_with<Row>(text, allowing_repeats, records: record_options)
+  }
+}
+
+const allowing_repeats = csv.Options {
+  header_rules: csv.HeaderRules { duplicate_names: :first },
+  max_row_bytes: Size.largest(),
+}
+
+pub data RepeatedColumn { heading: Text, line: Size }
+
+pub RepeatedColumn is Shown {
+  fn text(self) -> Text {
+    "two columns have the heading \"{@heading}\", on line {@line}"
+  }
+}
+
+fn refuse_repeated_column(text: Str, used: [Text]) {
+  var reader = csv.reader(text, ',')
+  if not reader.next() { return }
+  for heading in used {
+    if reader.row.count(cell => cell.trim_chars(cell_padding) == heading) > 1 {
+      fail RepeatedColumn { heading, line: reader.line }
+    }
+  }
 }
 
 pub data DittoMarks { line: Size }
@@ -124,24 +145,24 @@ fn is_between_dittos(cell: Text) -> Bool {
 }
 
 // There's one mention for each of the text's `rows`.
-fn refuse_alike<Row: csv.Csv + Owned>(text: Str, mentions: [Mention]) {
+fn refuse_alike(text: Str, mentions: [Mention]) {
   claim succeeds == none_are_alike(mentions)
 
   (first, second) = find_alike(mentions) else return
-  lines = lines_of_rows<Row>(text)
+  lines = lines_of_rows(text)
   fail TwoSpellings {
     first: Spelling { mention: mentions[first], line: lines[first] },
     second: Spelling { mention: mentions[second], line: lines[second] },
   }
 }
 
-// The line on which each of the `rows` starts, in a text that they were read from.
-fn lines_of_rows<Row: csv.Csv + Owned>(text: Str) -> List<Size> {
-  var reader = csv.named_reader(text, ','), lines = List<Size>()
+// The line on which each of the `rows` starts, in a text that they were read from. They leave out
+// blank ones.
+fn lines_of_rows(text: Str) -> List<Size> {
+  var reader = csv.reader(text, ','), lines = List<Size>()
+  _ = reader.next()  // the headings
   while reader.next() {
-    // Only a blank row can fail here, and `rows` skipped it.
-    _ = reader.decode<Row>(record_options) catch _ { continue }
-    lines.push(reader.line)
+    if not reader.row.all(cell => cell.is_blank()) { lines.push(reader.line) }
   }
 
   lines

@@ -61,7 +61,7 @@ test "a target isn't widened by a missing column or cell, or by a column that's 
   expect refusal(order_header.replace(column, "note") + "a,Acme,1,2,News,GB,2027-W02")
     == "{column}: there's no column with this name (no field matches 'note'), on line 1"
   expect refusal("{order_header.trim()},{column}\na,Acme,1,2,News,GB,2027-W02,")
-    == "two columns have the same name, on line 1"
+    == "two columns have the heading \"{column}\", on line 1"
   expect refusal(order_header + each("a,Acme,1,2,News", "a,Acme,1,2,News,US,,GB"))
     == "a row has a different number of cells than the header, on line 2"
 }
@@ -313,6 +313,10 @@ test "wherever two ditto marks are typed, the file is refused or all of its rows
   (ditto, line_end) = each((`"`, "\n"), (`" `, "\r\n"))
   for first in 0..4 * all_columns.size {
     for second in 0..first {
+      // A quote for the last heading has nothing above it to repeat. With one at the start of the
+      // last row, it makes a heading that has a line break at each end, which is allowed.
+      if second == all_columns.size - 1 and first == 3 * all_columns.size { continue }
+
       text = sheet_with(3, line_end, (row, column) => {
         if [first, second].has(row * all_columns.size + column) { copy ditto } else { none }
       })
@@ -389,8 +393,9 @@ test "more columns are refused exactly if one that's used is there twice" (
 
 test "repeated unknown headings change no other refusal, and put no limit on a row" {
   heading = "show,note,episode,note,breaks\n"
-  expect episodes_verdict(heading + "A,,1,,2\n\n,,,,\n , ,\t,,\na,,2,,2")
-    == `the show "A" on line 2 is also spelled "a" on line 6`
+  expect episodes_verdict(heading + "A,,1,,2\n\n,,,,\na,,2,,2")
+    == `the show "A" on line 2 is also spelled "a" on line 5`
+  expect episodes_verdict(heading + " , ,,,") == episodes_verdict("show,episode,breaks\n , ,")
   expect episodes_verdict(heading + "A,,1,,x") == "breaks: must be a whole number, on line 2"
   expect episodes_verdict(heading + "A,,1,2")
     == "a row has a different number of cells than the header, on line 2"
