@@ -2,6 +2,7 @@
 
 ## Open questions
 - Should a cell also be refused if it has a line break at each end? A `"` at the end of one line and another at the start of a later one make such a cell, and it needn't begin or end with a comma. The file is then nearly always refused for its number of cells. But rows can still be lost, against rule 13, if the first `"` is the last heading, or if more of them in the same rows make the number come out right. For now such a cell is read, since the ticket says that other cells are.
+- May the command see its working folder? It can't today, so if FOLDER is typed through a link or a `..`, as `current`, it can't tell a link to /here/current/good.csv from one to /elsewhere/current/good.csv. If the folder has its own good.csv, the second is still refused unread, but in the runtime's two lines, against rule 14. If it hasn't, the first is called a link to outside.
 
 ## Rules that must always hold
 1. No slice is assigned more plays than its forecast.
@@ -17,6 +18,7 @@
 11. Each week's row of `sellable --by-week` agrees with `sellable` for that week alone.
 12. `sellable --by-week` lists every forecast week that was asked for once, in order, and no other week.
 13. No row disappears into another because of ditto marks. README.md says which cells are refused for that.
+14. Every refusal is one line.
 
 ## Other rules
 - One download carries one play in each break, so 1,000 downloads of an episode with 3 breaks are a forecast of 3,000 plays.
@@ -36,9 +38,9 @@
 - Each different name, week or range gets one warning, with the first target that gives it: its shows, then its countries, then its weeks. Orders come as they're listed, and then the options. A range of one week, such as `2027-W09..2027-W09`, is that week.
 - Input is refused if it repeats an episode, an order's id, or an episode's forecast for a slice, or forecasts an episode whose breaks aren't listed.
 - The command refuses a show or a country whose name is blank or has a semicolon, in a file or an option, since no order could list it.
-- It also refuses a name, an id or an advertiser with a control character in it, other than a tab or a line break. A warning or a refusal is always one line.
+- It also refuses a name, an id or an advertiser with a control character in it, other than a tab or a line break. A warning is always one line.
 - A file has to have all of its columns but `pacing`, in any order. One that's used, `pacing` included, is refused by its heading if it's there twice, leaving aside the spaces and tabs around it, and even if there are no rows. Other columns are ignored however often their headings repeat, but orders.csv is refused if a heading is the same as `pacing` or alike to it, by the rules for names, and isn't `pacing` with only spaces and tabs around it. That holds even beside a real `pacing` column, or with no orders. The refusal gives the first such heading.
 - In looking for ditto marks, a line break is LF or CR LF, and headings are cells too. Dittos are reported ahead of a file's bad cells and missing columns.
-- A file that's a link to somewhere outside its folder is refused.
+- A file that's a link to somewhere outside its folder is refused unread, by its name and as such a link. So is one that leaves the folder on its way, even if it comes back, as `../in/good.csv` does from in/.
 - The whole forecast may come to at most 2^63 - 1 plays.
 - In the output, a name that a spreadsheet would run as a formula gets a ' before it.

@@ -7,6 +7,7 @@ import ./commitments/forecast { Forecast }
 import ./commitments/pacing { flight_of }
 import ./commitments/plan { Plan, UnpaceableTarget }
 import ./commitments/weeks { Weeks }
+import ./links
 import ./names { Listable, are_alike }
 import ./reports
 import ./sheets
@@ -68,6 +69,11 @@ fn read_sheet<Row: Owned, E: Shown>(
   name: Str,
   parse: fn(Str) -> List<Row> fails E,
 ) -> List<Row> {
+  // If it can't be examined, it can't be read either, and that has the better message.
+  if links.leads_outside(folder.path(), name) catch _ { false } {
+    fail BadInput { message: "{folder.text()}/{name}: it's a link to outside the folder" }
+  }
+
   text = io.read_text("{folder.path()}/{name}") catch e {
     fail BadInput { message: "{e.unquoted()}" }
   }

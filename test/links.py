@@ -67,3 +67,8 @@ for name, folder in zip(FILES, ["in", "alias", f"{TOP}/in"]):
 
 link("in/orders.csv", f"{TOP}/alias/good-orders.csv")
 assert sellable("alias") == (0, "440\n", ""), "a link may spell its folder as the command does"
+
+for folder, target in [("alias", "alias/orders.csv"), ("in", "in/good-orders.csv"), (".", "x")]:
+    link("in/orders.csv", f"{TOP}/in2/{target}")
+    os.chdir("in" if folder == "." else ".")
+    assert sellable(folder) == refused(folder, "orders.csv", "it's a link to outside the folder")
