@@ -36,7 +36,7 @@ def pick(rng, weights, counts, favors_large):
     return sorted(set(rng.choices(list(weights), chances, k=rng.choice(counts))))
 
 
-def random_network(favors_large, share_sold):
+def random_network(favors_large, share_sold, has_long_orders=False):
     rng = random.Random(1)
     downloads = [
         (show, "1", country, week,
@@ -50,13 +50,18 @@ def random_network(favors_large, share_sold):
     for number, size in enumerate(sizes):
         shows = pick(rng, SHOWS, [0, 0, 1, 3, 10], favors_large)
         countries = pick(rng, COUNTRIES, [0, 1, 1, 3], favors_large)
-        length = rng.randint(2, 8)
+        length = rng.randint(4, 26) if has_long_orders else rng.randint(2, 8)
         first = rng.randrange(len(WEEKS) - length + 1)
         weeks = WEEKS[first : first + length]
         priority = rng.randint(1, 5)
         orders.append(Order(f"o{number}", priority, int(size * scale), shows, countries, weeks))
 
     return Network(SHOWS, COUNTRIES, {"1": BREAKS}, downloads, orders)
+
+
+def half_paced(network):
+    orders = [o._replace(leeway=25) if n % 2 else o for n, o in enumerate(network.orders)]
+    return network._replace(orders=orders)
 
 
 def timed(*command):
@@ -74,16 +79,21 @@ def time_plan(label, network):
         print(f"    sellable --by-week {audience}: {seconds:.1f} s", flush=True)
 
 
-os.environ["PROGRAM"] = os.path.abspath(os.environ.get("PROGRAM", ROOT / "tmp" / "main"))
-with tempfile.TemporaryDirectory() as folder:
-    os.chdir(folder)
-    for favors_large, share_sold in [(False, 1.05), (True, 0.7), (True, 1.05)]:
-        network = random_network(favors_large, share_sold)
-        print(f"{len(network.downloads):,} slices, {ORDER_COUNT:,} orders for {share_sold:.0%}",
-              f"of the forecast, naming {'mostly large' if favors_large else 'any'} audiences")
-        time_plan("unpaced", network)
-        paced = [order._replace(leeway=25) for order in network.orders]
-        time_plan("even+25%", network._replace(orders=paced))
-        for audience in EVEN_AUDIENCES:
-            plays, seconds = timed("sellable", "--even", *audience.split())
-            print(f"    sellable --even {audience}: {seconds:.1f} s, {int(plays):,} plays")
+def main():
+    os.environ["PROGRAM"] = os.path.abspath(os.environ.get("PROGRAM", ROOT / "tmp" / "main"))
+    with tempfile.TemporaryDirectory() as folder:
+        os.chdir(folder)
+        for favors_large, share_sold in [(False, 1.05), (True, 0.7), (True, 1.05)]:
+            network = random_network(favors_large, share_sold)
+            print(f"{len(network.downloads):,} slices, {ORDER_COUNT:,} orders for {share_sold:.0%}",
+                  f"of the forecast, naming {'mostly large' if favors_large else 'any'} audiences")
+            time_plan("unpaced", network)
+            paced = [order._replace(leeway=25) for order in network.orders]
+            time_plan("even+25%", network._replace(orders=paced))
+            for audience in EVEN_AUDIENCES:
+                plays, seconds = timed("sellable", "--even", *audience.split())
+                print(f"    sellable --even {audience}: {seconds:.1f} s, {int(plays):,} plays")
+
+
+if __name__ == "__main__":
+    main()

@@ -1,0 +1,36 @@
+#!/usr/bin/env python3
+"""Checks that saying what's sellable never takes much longer than making the plan."""
+import sys
+from pathlib import Path
+
+from audit import run_within, save
+
+sys.path.insert(0, str(Path(__file__).resolve().parent.parent / "slow"))
+import skewed
+
+ALL_WEEKS = "--weeks 2027-W01..2027-W26"
+
+
+def seller_of(network):
+    """Gives each sale ten times as long as the plan takes on this machine."""
+    save(network)
+    _, planning = run_within(60, "shortfalls")
+    return lambda options: run_within(10 * planning, "sellable", *options.split())[0]
+
+
+sellable = seller_of(skewed.half_paced(skewed.random_network(True, 0.8, has_long_orders=True)))
+assert sellable("--country C0") == "50630874\n"
+assert sellable(f"--country C0 --even {ALL_WEEKS}") == "50630874\n"
+weekly = [
+    3346847, 3272647, 3243403, 2953951, 2893639, 2771878, 2607803, 2578021, 2289056, 2284652,
+    2488142, 2341638, 2426363, 2286220, 2454833, 2526922, 2531645, 2658479, 2765918, 2553461,
+    2565739, 2757868, 2980584, 3064026, 3138910, 3362379,
+]
+assert sellable("--country C0 --by-week").split() == [
+    "week,sellable", *(f"{week},{plays}" for week, plays in zip(skewed.WEEKS, weekly)),
+    "total,50630874",
+]
+
+sellable = seller_of(skewed.random_network(True, 0.7))
+assert sellable(f"--even {ALL_WEEKS}") == "79007075\n"
+assert sellable("--even --weeks 2027-W01..2027-W13") == "56893338\n"
