@@ -1,5 +1,6 @@
 #!/usr/bin/env python3
 """Checks that saying what's sellable never takes much longer than making the plan."""
+import random
 import sys
 from pathlib import Path
 
@@ -18,6 +19,24 @@ def seller_of(network):
     return lambda options: run_within(10 * planning, "sellable", *options.split())[0]
 
 
+def check_drawn_network(rng):
+    """Orders of any mix, and an audience of any size, asked for in each of the three ways."""
+    network = skewed.random_network(rng.random() < 0.5, rng.uniform(0.5, 0.9), rng.random() < 0.5)
+    share_paced = rng.choice([0, 0, 0.5, 1])
+    sellable = seller_of(network._replace(
+        orders=[
+            order._replace(leeway=rng.choice([0, 25, 100]) if rng.random() < share_paced else None)
+            for order in network.orders
+        ],
+    ))
+    countries = rng.sample(list(network.countries), rng.choice([0, 1, 10]))
+    audience = " ".join(f"--country {country}" for country in rng.choice([countries, ["C0"]]))
+    audience += f" --weeks {rng.choice(skewed.WEEKS[:6])}..{rng.choice(skewed.WEEKS[12:])}"
+    most = int(sellable(audience))
+    assert sellable(f"{audience} --by-week").endswith(f"total,{most}\n")
+    assert int(sellable(f"{audience} --even")) <= most
+
+
 sellable = seller_of(skewed.half_paced(skewed.random_network(True, 0.8, has_long_orders=True)))
 assert sellable("--country C0") == "50630874\n"
 assert sellable(f"--country C0 --even {ALL_WEEKS}") == "50630874\n"
@@ -34,3 +53,8 @@ assert sellable("--country C0 --by-week").split() == [
 sellable = seller_of(skewed.random_network(True, 0.7))
 assert sellable(f"--even {ALL_WEEKS}") == "79007075\n"
 assert sellable("--even --weeks 2027-W01..2027-W13") == "56893338\n"
+
+skewed.SHOWS = dict(list(skewed.SHOWS.items())[:50])
+skewed.ORDER_COUNT = 1500
+for seed in range(8):
+    check_drawn_network(random.Random(seed))
