@@ -32,7 +32,7 @@ test "a long line of orders each move over by one" {
   length = 50_000
   var allocation = Allocation(List.filled(length + 1, Count(5)))
   for slice in 0..length { expect allocation.add(reach([slice, slice + 1]), 5) == 5 }
-  expect allocation.add(reach([0]), 9) == 5
+  expect allocation.add(reach([0]), 9, each(Moves.all)) == 5
   expect allocation.stocks[length].plays_of(length - 1) == 5
 }
 
@@ -40,7 +40,7 @@ test "the largest counts move in one step" {
   most = Int.max_value()
   var allocation = Allocation([most, most])
   expect allocation.add(reach([0, 1]), most) == most
-  expect allocation.add(reach([0]), most) == most
+  expect allocation.add(reach([0]), most, each(Moves.all)) == most
 }
 
 // The model moves nothing. By Hall's theorem, totals can be delivered exactly if no group of slices
@@ -63,7 +63,7 @@ fn members(mask: Int) -> List<Size> {
   List.filled_by(slice_count, slice => Size(slice)).filter(slice => ((mask >> slice) & 1) == 1)
 }
 
-test "each order gets the most that Hall's theorem allows, and keeps it" (seed: u64) {
+test "each order gets the most that Hall's theorem allows, and keeps it" (seed: u64, moves: Moves) {
   var rng = random.new(seed)
   capacities = List.filled_by(slice_count, _ => Count(rng.below(16)))
   var allocation = Allocation(capacities), promised = List<(Int, Int)>()
@@ -71,7 +71,7 @@ test "each order gets the most that Hall's theorem allows, and keeps it" (seed: 
     var mask = 0
     for _ in 0..=rng.below(3) { mask |= 1 << rng.below(slice_count) }
     wanted = Count(rng.below(12))
-    given = allocation.add(reach(members(mask)), wanted)
+    given = allocation.add(reach(members(mask)), wanted, moves)
     expect given == min(wanted, most_possible(capacities, promised, mask))
     promised.push((mask, given))
 
@@ -105,4 +105,16 @@ test "an order is moved out of a slice that was added for it, as out of any othe
   expect allocation.row(0) == [6, 7]
   expect allocation.add(reach([1]), 5) == 4
   expect allocation.row(0) == [10, 3]
+}
+
+// If they missed some, the answers would be the same, but the chains would be slow to find them.
+test "surveys alone find all the room that chains do" (seed: u64) {
+  var rng = random.new(seed)
+  var chained = Allocation(List.filled_by(40, _ => Count(rng.below(16)))), surveyed = copy chained
+  for order in 0..60 {
+    slices = reach(Set.of(List.filled_by(3, _ => Size(rng.below(40)))).keys().sorted())
+    wanted = Count(rng.below(12))
+    _ = surveyed.add(slices, 0)
+    expect surveyed.take_in_bulk(order, wanted) == chained.add(slices, wanted)
+  }
 }

@@ -8,7 +8,7 @@
 // when it moves from one reserve to another, that real play changes weeks.
 part proofs/ledger
 
-import ./allocation { Allocation, is_sold_out_to }
+import ./allocation { Allocation, Moves, is_sold_out_to }
 import ./audience { Count }
 import ./booking {
   Booking, Leg, are_legs, legs_add_up, no_slice_is_counted_twice, same_leg_is_given_the_same,
@@ -83,7 +83,7 @@ pub fn Ledger.new(capacities: [Count]) -> Ledger {
 
 // Adds an order, and returns its total. It gets what it can of each goal in turn, and then catches
 // up. Earlier orders may be moved, but keep their totals and their plays toward each goal.
-pub fn Ledger.book(edit self, legs: [Leg], wanted: Count) -> Count {
+pub fn Ledger.book(edit self, legs: [Leg], wanted: Count, moves: Moves = :by_chain) -> Count {
   spec latest = old @bookings.size
 
   proved require are_legs(legs, @slice_count) and legs.sum(leg => leg.goal) == wanted
@@ -115,7 +115,7 @@ pub fn Ledger.book(edit self, legs: [Leg], wanted: Count) -> Count {
     invariant if at == 1 { @allocation.can_go_back_to(old @allocation.is_stuck) }
 
     spec before = self
-    @add_leg(order, leg)
+    @add_leg(order, leg, moves)
     prove every rival: List<List<Count>> {
       if (old self).admits(rival, order) {
         every done in 0..at + 1 { not @bookings[order].is_helped_in(done, rival[order]) }
@@ -127,7 +127,7 @@ pub fn Ledger.book(edit self, legs: [Leg], wanted: Count) -> Count {
 
   spec goals_served = @bookings[order]
   if @bookings[order].total < wanted and legs.any(leg => leg.goal < leg.ceiling) {
-    @catch_up(order)
+    @catch_up(order, moves)
   }
 
   prove every row: List<Count> {
@@ -183,7 +183,7 @@ pub fn Ledger.cancel_latest(edit self, original: Ledger) {
   @bookings.truncate(original.bookings.size)
 }
 
-fn Ledger.add_leg(edit self, order: Size, leg: Leg) {
+fn Ledger.add_leg(edit self, order: Size, leg: Leg, moves: Moves) {
   proved require @is_open(order) and are_legs(@bookings[order].legs + [leg], @slice_count)
   proved require @bookings[order].total + leg.goal <= @bookings[order].wanted
   claim terminates
@@ -195,7 +195,7 @@ fn Ledger.add_leg(edit self, order: Size, leg: Leg) {
   claim @bookings[order].total <= (old @bookings)[order].total + leg.goal
   claim @allocation.can_go_back_to(old @allocation.is_stuck)
 
-  plays = @allocation.add(leg.reach, leg.goal)
+  plays = @allocation.add(leg.reach, leg.goal, moves)
   proof earlier_orders_stay_booked(old self, order, @allocation)
   @owners.push(order)
   edit booking = @bookings[order]
@@ -204,7 +204,7 @@ fn Ledger.add_leg(edit self, order: Size, leg: Leg) {
   booking.total += plays
 }
 
-fn Ledger.catch_up(edit self, order: Size) {
+fn Ledger.catch_up(edit self, order: Size, moves: Moves) {
   proved require @is_open(order) and any leg in @bookings[order].legs { leg.goal < leg.ceiling }
   claim terminates
   claim never panics
@@ -224,7 +224,7 @@ fn Ledger.catch_up(edit self, order: Size) {
     }
   }
 
-  booking.total += @allocation.add(Frozen.of(reserves), booking.wanted - booking.total)
+  booking.total += @allocation.add(Frozen.of(reserves), booking.wanted - booking.total, moves)
   booking.first_reserve = first_reserve
   @owners.push(order)
   prove every line, reach in @allocation.reaches {

@@ -1,6 +1,7 @@
 // Plans the delivery of signed orders against a forecast. This is the library's entry point.
 part proofs/plan
 
+import ./allocation { Moves }
 import ./audience { Count, Slice, Target }
 import ./demand { Demand, Reaches, are_by_week, are_reaches_of }
 import ./forecast { Forecast, Supply }
@@ -185,14 +186,20 @@ fn allocate(supplies: [Supply], take orders: List<Order>, take demands: List<Dem
 
     spec before = ledger
     proof demand_is_valid(orders[at], demand)
-    planned.push(serve(edit ledger, demand, supplies, edit reaches))
+    planned.push(serve(edit ledger, demand, supplies, edit reaches, :by_chain))
     proof serving_is_fair(before, ledger, supplies, demands)
   }
 
   Plan { supplies, orders, planned, demands, ledger }
 }
 
-fn serve(edit ledger: Ledger, demand: Demand, supplies: [Supply], edit reaches: Reaches) -> Count {
+fn serve(
+  edit ledger: Ledger,
+  demand: Demand,
+  supplies: [Supply],
+  edit reaches: Reaches,
+  moves: Moves,
+) -> Count {
   proved require ledger.slice_count == supplies.size and demand.is_valid()
   proved require are_by_week(supplies) and are_reaches_of(reaches, supplies)
   claim terminates
@@ -202,7 +209,7 @@ fn serve(edit ledger: Ledger, demand: Demand, supplies: [Supply], edit reaches: 
   claim if demand.quotas.is_empty() { ledger.can_go_back_to(old ledger) }
 
   spec order = ledger.bookings.size
-  total = ledger.book(demand.legs(supplies, edit reaches), demand.plays)
+  total = ledger.book(demand.legs(supplies, edit reaches), demand.plays, moves)
   prove every rival: List<List<Count>> {
     if (old ledger).admits(rival, order) and is_allowed(rival[order], demand, supplies) {
       not helps(rival[order], demand, ledger.bookings[order], supplies)
@@ -419,7 +426,7 @@ fn Plan.try_selling(self, target: Target, edit trial: Ledger) -> Count {
 
   var reaches = Reaches()
   demand = Demand { target, plays: Int.max_value() }
-  plays = serve(edit trial, demand, @supplies, edit reaches)
+  plays = serve(edit trial, demand, @supplies, edit reaches, :in_bulk)
 
   // The rivals that a ledger admits depend on its promises, and not on where its plays lie.
   proof trial_sells_the_most(self, trial, target)
@@ -505,7 +512,7 @@ fn Plan.serve_last(self, demand: Demand) -> Ledger {
   claim has_served(result, @ledger, demand, @supplies)
 
   var trial = copy @ledger, reaches = Reaches()
-  _ = serve(edit trial, demand, @supplies, edit reaches)
+  _ = serve(edit trial, demand, @supplies, edit reaches, :in_bulk)
   trial
 }
 
