@@ -1,6 +1,7 @@
 #!/usr/bin/env python3
 """Checks that orders which list many names are planned about as quickly as those that list few."""
 import itertools
+import math
 import random
 
 from audit import Network, Order, run_within, save
@@ -44,3 +45,15 @@ network = network_of(shows, ["US", "GB"], [
 seconds = time_allowed(network)
 assert run_within(seconds, "shortfalls")[0] == "order,advertiser,ordered,planned,missing\n"
 assert run_within(seconds, "plan")[0].splitlines() == earliest_first(network)
+
+# Either list may be the long one, in an order that's paced or not.
+for (show_count, country_count), leeway in itertools.product([(1500, 1), (1, 1500)], [None, 25]):
+    shows = [f"Show {n}" for n in range(show_count)]
+    countries = [f"Country {n}" for n in range(country_count)]
+    network = network_of(shows, countries, [
+        Order(f"o{n}", 1, 10_000, rng.sample(shows, math.ceil(show_count * rng.uniform(0.5, 1))),
+              rng.sample(countries, math.ceil(country_count * rng.uniform(0.5, 1))), WEEKS, leeway)
+        for n in range(200)
+    ])
+    unsold = 1000 * len(network.downloads) - 10_000 * len(network.orders)
+    assert run_within(time_allowed(network), "sellable")[0] == f"{unsold}\n"
