@@ -108,10 +108,32 @@ fn reach_of(target: Target, supplies: [Supply]) -> Reach {
     end = supplies.partition_point(supply => supply.slice.week <= weeks.last)
   }
 
+  (shows, countries) = (Allowed(target.shows), Allowed(target.countries))
   var reach = List<Size>()
-  for slice in start..end {
-    if target.includes(supplies[slice].slice) { reach.push(slice) }
+  for at in start..end {
+    slice = supplies[at].slice
+    is_included = shows.has(slice.show) and countries.has(slice.country)
+    prove is_included == target.includes(slice)
+    if is_included { reach.push(at) }
   }
 
   Frozen.of(reach)
+}
+
+// A target's shows or countries. It may list thousands, which mustn't be read through for every
+// slice, but a few are quicker to read than to hash.
+type Allowed = all | few([Text]) | many(Set<Text>)
+
+fn Allowed.new(names: [Text]) -> Allowed {
+  claim every name: Text { result.has(name) == (names.is_empty() or names.has(name)) }
+
+  if names.is_empty() { :all } else if names.size <= 4 { :few(names) } else { :many(Set.of(names)) }
+}
+
+inline fn Allowed.has(self, name: Str) -> Bool {
+  match self {
+    :all => true
+    :few(names) => names.has(name)
+    :many(names) => names.has(name)
+  }
 }
