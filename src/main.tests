@@ -609,6 +609,13 @@ test "the weeks that are listed are those with a forecast for anyone" with scena
   })
 }
 
+test "the total is less than the sum of weeks that share catch-up plays" with scenarios {
+  with_forecast(thin, () => {
+    sign(["p,1,300,,2027-W01..2027-W03,even+50%"])
+    expect by_week() == ["2027-W01,90", "2027-W02,0", "2027-W03,90", "total,140"]
+  })
+}
+
 test "the total can be signed, though the sum of weeks that compete can't" with scenarios {
   with_forecast(flat, () => {
     sign(["b,1,230,,,"])
