@@ -16,6 +16,8 @@ Unless an order is [paced](#pacing), all of its plays may land in the first week
 | forecast.csv | `show`, `episode`, `country`, `week`, `downloads` |
 | orders.csv | `order`, `advertiser`, `priority`, `plays`, `shows`, `countries`, `weeks`, and optionally `pacing` |
 
+Each of those columns may be there only once. Others are ignored, however often their headings repeat. A file may be a link within the folder, but not to outside it.
+
 Weeks are ISO weeks, such as `2027-W02`. An order's `weeks` may be a range, such as `2027-W02..2027-W05`, and its `shows` and `countries` are lists, such as `US;GB`. An empty cell allows any. Priority 1 is filled before priority 2, and orders of equal priority are filled as they're listed.
 
     $ tmp/main plan example
@@ -168,45 +170,44 @@ These hold for all inputs. All but the last are about the library.
 - That the weekly sheet's total is never more than the sum of its weeks, and so is that sum whenever the sum can be sold.
 - The wording of a refusal or a warning, and the order of the warnings.
 - That names have the same likeness exactly if they're the same or alike, as described above, and that a file with no alike names is accepted.
-- The rest of the command: reading and writing CSV, weeks and pacing as text, refusing a misspelled `pacing` heading, line numbers, warnings and exit codes. The library's proofs stop at the records that the library is given and returns. In the command, indexes and sums that aren't proved safe are checked at run time.
+- The rest of the command: reading and writing CSV, weeks and pacing as text, refusing ditto marks, a repeated column, a misspelled `pacing` heading or a link to outside the folder, line numbers, warnings and exit codes. The library's proofs stop at the records that the library is given and returns. In the command, indexes and sums that aren't proved safe are checked at run time.
 
-The tests also compare the library with three independent models on small inputs. test/large.py audits the built command's plan, shortfalls, pace, sellable counts and weekly sheet for 26,000 slices and 1,000 orders, unpaced and then mostly paced.
+The tests also compare the library with three independent models on small inputs. test/large.py audits the built command's plan, shortfalls, pace, sellable counts and weekly sheet for 26,000 slices and 1,000 orders, unpaced and then mostly paced. test/quick_sales.py checks that a sale takes at most ten times as long as the plan, and test/long_lists.py times orders that list many names.
 
 ## How long it takes
 
 Time grows at least with the slices times the orders, and beyond that it depends on how the orders overlap. It's slowest when many of them compete for the same nearly sold-out audiences, since each then needs many searches for room. Every command plans afresh, so `shortfalls`, `pacing` and `sellable` have the same work to do.
 
-These networks have 20 countries and 26 weeks, with a few large shows and countries and many small ones. Each order runs for 2 to 8 weeks.
+These networks have 20 countries and 26 weeks, with a few large shows and countries and many small ones. Each order is unpaced, and runs for 2 to 8 weeks.
 
-| Slices | Orders | Forecast sold | Orders name | Time | Memory |
+| Slices | Orders | Forecast sold | Orders name | `plan` | Memory |
 |-:|-:|-:|-|-:|-:|
-| 104,000 | 3,000 | 70% | mostly the large shows and countries | 0.5 s | 90 MB |
-| 104,000 | 3,000 | 105% | large and small ones alike | 1 to 9 s | 90 MB |
-| 104,000 | 3,000 | 105% | mostly the large ones | 20 to 60 s | 90 MB |
-| 104,000 | 5,000 | 105% | mostly the large ones | 2 min | 100 MB |
-| 520,000 | 3,000 | 105% | mostly the large ones | 75 s | 420 MB |
+| 104,000 | 3,000 | 70% | mostly the large shows and countries | 0.7 s | 90 MB |
+| 104,000 | 3,000 | 105% | large and small ones alike | 2 s | 90 MB |
+| 104,000 | 3,000 | 105% | mostly the large ones | 35 s | 90 MB |
+| 104,000 | 5,000 | 105% | mostly the large ones | 2.5 min | 100 MB |
+| 520,000 | 3,000 | 105% | mostly the large ones | 80 s | 410 MB |
 
-These are the 104,000-slice networks with every order at `even+25%`. `sellable --even` was timed for everyone over 4 and 26 weeks, and for the largest country over 26.
+Paced orders have fewer places to move to, so the searches are shorter. With every order at `even+25%`, each of the first four rows takes under 2 s and at most 110 MB. With only half of its orders paced, the third still takes 35 s.
 
-| Orders | Forecast sold | Orders name | `plan` | `sellable --even` | Memory |
-|-:|-:|-|-:|-:|-:|
-| 3,000 | 70% | mostly the large shows and countries | 0.5 s | 0.5 to 1 s | 70 MB |
-| 3,000 | 105% | large and small ones alike | 0.6 s | 0.6 to 0.8 s | 80 MB |
-| 3,000 | 105% | mostly the large ones | 0.6 s | 0.6 s | 90 MB |
-| 5,000 | 105% | mostly the large ones | 1 s | 1 s | 110 MB |
+Selling adds at most a few seconds to the plan, and no memory to speak of. `--even` is the slowest, since it takes several tries. These networks have 104,000 slices and 3,000 orders. Each time includes the plan, and is the longer of two sales over all 26 weeks, to everyone and to the largest country.
 
-Paced orders have fewer places to move to, so the searches are shorter. With only half of its orders paced, the third row takes about 20 s. Selling a large audience is slow where many unpaced orders can move out of it, and `--even` takes several tries. With none of the second row's orders paced, the largest country over 26 weeks takes 30 s, or about a minute with `--even`.
+| Forecast sold | Orders | `plan` | `sellable` | `--by-week` | `--even` | Memory |
+|-:|-|-:|-:|-:|-:|-:|
+| 70% | the first row above | 0.7 s | 0.8 s | 0.8 s | 2.1 s | 90 MB |
+| 105% | the second row | 2.2 s | 2.2 s | 2.4 s | 4.4 s | 90 MB |
+| 105% | the third row | 35 s | 37 s | 37 s | 39 s | 90 MB |
+| 70% or 105% | any of those, all at `even+25%` | 1.1 s | 1.1 s | 1.1 s | 1.2 s | 90 MB |
+| 80% | mostly large audiences for 4 to 26 weeks, with every second one at `even+25%` | 2.3 s | 2.4 s | 2.7 s | 4 s | 155 MB |
 
-`sellable --by-week` plans once, and each week starts from the room that was made for the one before. These are the 104,000-slice networks with 3,000 unpaced orders, timed in a later run in which `plan` was slower too. The sheet takes no more memory than `plan`, and with every order paced, it adds under half a second.
+slow/skewed.py makes such networks, times them and audits their plans. The gate doesn't run it.
 
-| Forecast sold | Orders name | `plan` | Everyone, 26 weeks | Largest country, 13 weeks | Largest country, 26 weeks |
-|-:|-|-:|-:|-:|-:|
-| 70% | mostly the large shows and countries | 1 s | 8 s | 1.5 s | 2.5 s |
-| 105% | large and small ones alike | 2.5 s | 7 s | 17 s | 53 s |
-| 105% | mostly the large ones | 36 s | 66 s | 67 s | 74 s |
+Long lists of shows or countries add little time, but **memory can grow with the slices times the orders**, since each different target keeps a list of its slices, at 8 to 16 bytes each. So does each paced order that has to catch up, and a paced order keeps its names once for each week. These networks have 104,000 slices too:
 
-Nearly all of the 53 s goes on `total`, and `sellable` takes as long for that audience.
+| Orders | Forecast sold | Each order names | `plan` | Memory |
+|-:|-:|-|-:|-:|
+| 1,000 | 10% | a different 1,995 of 2,000 shows, in both of 2 countries | 2.6 s | 1.4 GB |
+| 1,000 | 10% | the same, and is `even` over the 26 weeks | 6.5 s | 3.5 GB |
+| 3,000 | 105% | a different 195 of 200 shows, in any of 20 countries, for 20 to 26 weeks | 9 s | 3.1 GB |
 
-They're measurements and not limits, so another network of the same size may take longer. slow/skewed.py makes such networks, times them and audits their plans. The gate doesn't run it.
-
-Memory can grow with the slices times the orders too, since each different target keeps a list of its slices, at 8 to 16 bytes each. So does each paced order that has to catch up. If the third row's orders each name a different 195 of the 200 shows, in any country and for 20 to 26 weeks, planning takes about 50 s and **3.1 GB**.
+All of these are measurements and not limits, so another network of the same size may take longer.

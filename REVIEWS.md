@@ -1,5 +1,7 @@
 # Reviews
 
+All five bugs below have since been mended, and ditto marks are now refused. The owner has left the other points as they are.
+
 ## 2027-01-08, at e8ec84a
 
 I found no wrong count and no crash. There's one bug of speed, and two small ones in refusals.

@@ -23,12 +23,11 @@ SHOWS = {f"Show {n}": 1 / (n + 1) for n in range(SHOW_COUNT)}
 COUNTRIES = {f"C{n}": 1 / (n + 1) ** 1.3 for n in range(20)}
 WEEKS = [f"2027-W{n:02}" for n in range(1, 27)]
 BREAKS = 3
-EVEN_AUDIENCES = [
-    "--weeks 2027-W01..2027-W04",
-    "--weeks 2027-W01..2027-W26",
-    "--weeks 2027-W01..2027-W26 --country C0",
+SALES = [
+    f"{audience} {way}".strip()
+    for audience in ["--weeks 2027-W01..2027-W26", "--weeks 2027-W01..2027-W26 --country C0"]
+    for way in ["", "--even", "--by-week"]
 ]
-WEEKLY_AUDIENCES = ["--weeks 2027-W01..2027-W26", "--weeks 2027-W01..2027-W13 --country C0"]
 
 
 def pick(rng, weights, counts, favors_large):
@@ -74,9 +73,9 @@ def time_plan(label, network):
     plan, seconds = timed("plan")
     missing, _ = audit(network, plan)
     print(f"  {label}: {seconds:.1f} s, with {len(missing)} orders short", flush=True)
-    for audience in WEEKLY_AUDIENCES:
-        _, seconds = timed("sellable", "--by-week", *audience.split())
-        print(f"    sellable --by-week {audience}: {seconds:.1f} s", flush=True)
+    for sale in SALES:
+        _, seconds = timed("sellable", *sale.split())
+        print(f"    sellable {sale}: {seconds:.1f} s", flush=True)
 
 
 def main():
@@ -90,9 +89,9 @@ def main():
             time_plan("unpaced", network)
             paced = [order._replace(leeway=25) for order in network.orders]
             time_plan("even+25%", network._replace(orders=paced))
-            for audience in EVEN_AUDIENCES:
-                plays, seconds = timed("sellable", "--even", *audience.split())
-                print(f"    sellable --even {audience}: {seconds:.1f} s, {int(plays):,} plays")
+
+        print("Orders of 4 to 26 weeks for 80% of the forecast, naming mostly large audiences")
+        time_plan("half at even+25%", half_paced(random_network(True, 0.8, has_long_orders=True)))
 
 
 if __name__ == "__main__":
