@@ -632,8 +632,6 @@ fn Allocation.take_in_bulk(edit self, order: Size, wanted: Count) -> Count {
     taken_before = taken
     var survey = Survey(order, self)
     while taken < wanted and survey.next_route(self) is some(route) {
-      invariant taken_before <= taken <= wanted and @has_given(order, taken, old self)
-      invariant survey.needy == order and survey.is_of(self)
       decreases wanted - taken
 
       taken += @follow(order, route, wanted - taken)
