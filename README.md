@@ -172,7 +172,7 @@ These hold for all inputs. All but the last are about the library.
 - That names have the same likeness exactly if they're the same or alike, as described above, and that a file with no alike names is accepted.
 - The rest of the command: reading and writing CSV, weeks and pacing as text, refusing ditto marks, a repeated column, a misspelled `pacing` heading or a link to outside the folder, line numbers, warnings and exit codes. The library's proofs stop at the records that the library is given and returns. In the command, indexes and sums that aren't proved safe are checked at run time.
 
-The tests also compare the library with three independent models on small inputs. test/large.py audits the built command's plan, shortfalls, pace, sellable counts and weekly sheet for 26,000 slices and 1,000 orders, unpaced and then mostly paced. test/quick_sales.py checks that a sale takes at most ten times as long as the plan, and test/long_lists.py times orders that list many names.
+The tests also compare the library with three independent models on small inputs. test/large.py audits the built command's plan, shortfalls, pace, sellable counts and weekly sheet for 26,000 slices and 1,000 orders, unpaced and then mostly paced. test/quick_sales.py checks on ten networks that a sale takes at most ten times as long as the plan, and test/long_lists.py times orders that list many names.
 
 ## How long it takes
 
@@ -190,7 +190,7 @@ These networks have 20 countries and 26 weeks, with a few large shows and countr
 
 Paced orders have fewer places to move to, so the searches are shorter. With every order at `even+25%`, each of the first four rows takes under 2 s and at most 110 MB. With only half of its orders paced, the third still takes 35 s.
 
-Selling adds at most a few seconds to the plan, and no memory to speak of. `--even` is the slowest, since it takes several tries. These networks have 104,000 slices and 3,000 orders. Each time includes the plan, and is the longer of two sales over all 26 weeks, to everyone and to the largest country.
+Selling has added only a few seconds to the plan, and no memory to speak of. `--even` is the slowest, since it takes several tries. These networks have 104,000 slices and 3,000 orders. Each time includes the plan, and is the longer of two sales over all 26 weeks, to everyone and to the largest country.
 
 | Forecast sold | Orders | `plan` | `sellable` | `--by-week` | `--even` | Memory |
 |-:|-|-:|-:|-:|-:|-:|
