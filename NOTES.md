@@ -1,9 +1,5 @@
 # Notes
 
-## Open questions
-- Should a cell also be refused if it has a line break at each end? A `"` at the end of one line and another at the start of a later one make such a cell, and it needn't begin or end with a comma. The file is then nearly always refused for its number of cells. But rows can still be lost, against rule 13, if the first `"` is the last heading, or if more of them in the same rows make the number come out right. For now such a cell is read, since the ticket says that other cells are.
-- May the command see its working folder? It can't today, so if FOLDER is typed through a link or a `..`, as `current`, it can't tell a link to /here/current/good.csv from one to /elsewhere/current/good.csv. If the folder has its own good.csv, the second is still refused unread, but in the runtime's two lines, against rule 14. If it hasn't, the first is called a link to outside.
-
 ## Rules that must always hold
 1. No slice is assigned more plays than its forecast.
 2. Nobody receives plays outside their target.
@@ -17,8 +13,8 @@
 10. Nothing is paced over no weeks or more than 104, by the command or the library.
 11. Each week's row of `sellable --by-week` agrees with `sellable` for that week alone.
 12. `sellable --by-week` lists every forecast week that was asked for once, in order, and no other week.
-13. No row disappears into another because of ditto marks. README.md says which cells are refused for that.
-14. Every refusal is one line.
+13. A file is refused if any cell has a line break in it and begins or ends with a comma, which is how ditto marks hide one row in another. No other cell is refused for ditto marks, so other stray quotes can still lose a row.
+14. A link to outside the folder is never read, and every refusal is one line, with one exception. If an absolute link to outside passes for one within the folder, as README.md describes, the runtime prints a line of its own before the refusal. The command doesn't get to see its working folder, which would tell the two apart.
 
 ## Other rules
 - One download carries one play in each break, so 1,000 downloads of an episode with 3 breaks are a forecast of 3,000 plays.
