@@ -564,7 +564,7 @@ test "every command refuses a misspelled pacing heading, and gives it" with scen
 
 test "even under an unknown heading paces nothing, and gets no warning" with scenarios {
   with_forecast(thin, () => {
-    sign_under("notes")
+    sign_under(each("notes", "paceing"))
     expect weekly("a") == "W01:90"
   })
 }
@@ -720,5 +720,96 @@ test "a column that's used is refused by its heading if it's there twice" with s
       expect run_command(command)
         == refused("in/orders.csv: two columns have the heading \"{heading}\", on line 1")
     }
+  })
+}
+
+test "a plan moves an order to its own spare plays before it moves a second" with scenarios {
+  with_forecast(
+    ["US,2027-W01,200", "US,2027-W02,100", "US,2027-W03,200", "US,2027-W04,100"],
+    () => {
+      write_orders([
+        "a,A,1,100,,,2027-W01..2027-W03",
+        "b,A,1,150,,,2027-W02..2027-W04",
+        "c,A,1,150,,,2027-W01",
+      ])
+      expect report("plan") == [
+        "2027-W01,S,US,a,50",
+        "2027-W01,S,US,c,150",
+        "2027-W02,S,US,b,100",
+        "2027-W03,S,US,a,50",
+        "2027-W03,S,US,b,50",
+      ]
+    },
+  )
+}
+
+test "each kind of sale counts the room that an order makes in another country" with scenarios {
+  options = "--country GB --weeks 2027-W01..2027-W02"
+  with_forecast(thin + ["GB,2027-W01,50", "GB,2027-W02,50"], () => {
+    write_orders(["b,A,1,300,,,2027-W01..2027-W02"])
+    expect run_command("sellable in {options}") == CommandResult { stdout: "40\n" }
+    expect run_command("sellable in {options} --even") == CommandResult { stdout: "40\n" }
+    expect by_week(options) == ["2027-W01,40", "2027-W02,40", "total,40"]
+  })
+}
+
+test "a file's faults are refused in a fixed order" with scenarios {
+  command = each(every_command)
+  with_dittos = ["a,A,x,9,,,,,9", `b,",1,9,,,,,9`, `c,",1,9,,,,,9`]
+  without_dittos = ["a,A,x,9,,,,,9", "b,A,1,9,,,,,9", "c,A,1,9,,,,,9"]
+  with_forecast(thin, () => {
+    write_orders(with_dittos, ",Pacing,plays")
+    expect run_command(command)
+      == refused(`in/orders.csv: the heading "Pacing" has to be spelled exactly "pacing"`)
+
+    write_orders(with_dittos, ",pacing,plays")
+    expect run_command(command) == refused_for_dittos("orders.csv", 3)
+
+    write_orders(without_dittos, ",pacing,plays")
+    expect run_command(command)
+      == refused(`in/orders.csv: two columns have the heading "plays", on line 1`)
+
+    write_orders(without_dittos, ",pacing,notes")
+    expect run_command(command)
+      == refused("in/orders.csv: priority: must be a whole number, on line 2")
+  })
+}
+
+test "a priority may be 0 or negative, and the lowest number is served first" with scenarios {
+  with_forecast(thin, () => {
+    write_orders(["a,A,1,300,,,", "b,A,0,300,,,", "c,A,-1,300,,,"])
+    expect report("shortfalls") == ["b,A,300,140,160", "a,A,300,0,300"]
+  })
+}
+
+test "a forecast with no rows plans nothing and sells nothing" with scenarios {
+  with_forecast([], () => {
+    write_orders(["a,A,1,100,,,"])
+    expect run_command("plan in") == CommandResult { stdout: "week,show,country,order,plays\n" }
+    expect report("shortfalls") == ["a,A,100,0,100"]
+    expect run_command("sellable in --by-week")
+      == CommandResult { stdout: "week,sellable\ntotal,0\n" }
+  })
+}
+
+test "a file that's cut short in its last cell is read as it stands" with scenarios {
+  with_forecast(thin, () => {
+    whole = scenarios.read_file("in/forecast.csv") else panic("it was just written")
+    write_file("in/forecast.csv", whole.trim_suffix("0\n"))
+    expect run_command("sellable in") == CommandResult { stdout: "260\n" }
+  })
+}
+
+test "an order that's entered under two ids is booked twice" with scenarios {
+  with_forecast(thin, () => {
+    write_orders(["IO-1,A,1,90,,,", "io-1,A,1,90,,,"])
+    expect run_command("sellable in") == CommandResult { stdout: "260\n" }
+  })
+}
+
+test "a mistyped year at one end of a range is taken at its word" with scenarios {
+  with_forecast(thin, () => {
+    write_orders(["a,A,1,300,,,2027-W01..2028-W03,even"], ",pacing")
+    expect report("shortfalls") == ["a,A,300,18,282"]
   })
 }

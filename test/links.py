@@ -72,3 +72,13 @@ for folder, target in [("alias", "alias/orders.csv"), ("in", "in/good-orders.csv
     link("in/orders.csv", f"{TOP}/in2/{target}")
     os.chdir("in" if folder == "." else ".")
     assert sellable(folder) == refused(folder, "orders.csv", "it's a link to outside the folder")
+
+# The command can't tell this link from one to current/good.csv, so it's the runtime that refuses it.
+os.chdir(TOP)
+os.makedirs("other/current")
+os.symlink("in", "current")
+for folder in ["in", "other/current"]:
+    Path(folder, "good.csv").write_text(FILES["orders.csv"])
+link("in/orders.csv", f"{TOP}/other/current/good.csv")
+code, output, errors = sellable("current")
+assert (code, output) == (2, "") and "orders.csv" in errors.splitlines()[-1], (code, output, errors)
