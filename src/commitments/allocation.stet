@@ -4,12 +4,11 @@
 // This is a maximum flow, found by shortest augmenting paths. A path runs from order to order, and
 // each of its steps moves plays in many slices at once, so small slices don't each need a search.
 // But a sale of all that's left may move thousands of orders, and can't afford a search for each.
-part proofs/allocation
+part in_bulk, proofs/allocation
 
 import ./audience { Count }
 import ./search { Search }
 import ./stock { Stock }
-import ./survey { Step, Survey, is_route }
 
 // The slices that an order may use. Orders with the same target can share one list.
 pub type Reach = Frozen<List<Size>>
@@ -73,6 +72,18 @@ pub spec fn Allocation.stays_sold_out(self, before: [Stock]) -> Bool {
   @stocks.size == before.size and every slice, stock in @stocks {
     if before[slice].spare == 0 { stock.spare == 0 }
   }
+}
+
+// The order has gained these plays and lost none anywhere, and every other has the same total.
+spec fn Allocation.has_given(self, order: Size, plays: Int, before: Allocation) -> Bool {
+  @has_capacities_of(before)
+    and @stays_sold_out(before.stocks)
+    and (every other: Size {
+      @total(other) == before.total(other) + if other == order { plays } else { 0 }
+    })
+    and every slice, stock in @stocks {
+      stock.plays_of(order) >= before.stocks[slice].plays_of(order)
+    }
 }
 
 // Any slice that's no longer sold out is one where `holder` was in the way of `blocked`.
@@ -601,84 +612,5 @@ fn Allocation.move_plays(edit self, order: Size, from: Size, to: Size, limit: Co
 
   @stocks[from].release(order, plays)
   @stocks[to].assign(order, plays)
-  plays
-}
-
-// The order has gained these plays and lost none anywhere, and every other has the same total.
-spec fn Allocation.has_given(self, order: Size, plays: Int, before: Allocation) -> Bool {
-  @has_capacities_of(before)
-    and @stays_sold_out(before.stocks)
-    and (every other: Size {
-      @total(other) == before.total(other) + if other == order { plays } else { 0 }
-    })
-    and every slice, stock in @stocks {
-      stock.plays_of(order) >= before.stocks[slice].plays_of(order)
-    }
-}
-
-// Gives an order up to `wanted` more plays, by the routes that surveys find, and returns how many.
-fn Allocation.take_in_bulk(edit self, order: Size, wanted: Count) -> Count {
-  proved require order < @reaches.size and @total(order) + wanted <= Int.max_value()
-  claim terminates
-  claim never panics
-  claim result <= wanted and @has_given(order, result, old self)
-  claim if wanted == 0 { identical(@stocks, old @stocks) }
-
-  var taken: Count = 0
-  while taken < wanted {
-    invariant taken <= wanted and @has_given(order, taken, old self)
-    decreases wanted - taken
-
-    taken_before = taken
-    var survey = Survey(order, self)
-    while taken < wanted and survey.next_route(self) is some(route) {
-      decreases wanted - taken
-
-      taken += @follow(order, route, wanted - taken)
-    }
-
-    if taken == taken_before { break }
-  }
-
-  taken
-}
-
-// Passes as many plays as it can along an order's route, up to `limit`, and returns how many.
-fn Allocation.follow(edit self, order: Size, route: [Step], limit: Count) -> Count {
-  proved require is_route(order, route, self)
-  proved require limit > 0 and @total(order) + limit <= Int.max_value()
-  claim terminates
-  claim never panics
-  claim 0 < result <= limit and @has_given(order, result, old self)
-
-  var plays = limit
-  for at, step in route {
-    invariant 0 < plays <= limit
-    invariant every done in route[..at] { plays <= done.plays_on_offer(@stocks[done.slice]) }
-
-    plays = min(plays, step.plays_on_offer(@stocks[step.slice]))
-  }
-
-  for at, step in route {
-    // The next to take is owed the plays.
-    invariant every other: Size {
-      @total(other) + (if route.get(at)?.taker == other { plays } else { 0 })
-        == (old self).total(other) + if other == order { plays } else { 0 }
-    }
-
-    invariant @has_capacities_of(old self) and @stays_sold_out(old @stocks)
-    invariant every slice, stock in @stocks {
-      stock.plays_of(order) >= (old @stocks)[slice].plays_of(order)
-    }
-
-    invariant every later in at..route.size {
-      identical(@stocks[route[later].slice], (old @stocks)[route[later].slice])
-    }
-
-    edit stock = @stocks[step.slice]
-    if step.giver is some(giver) { stock.release(giver, plays) }
-    stock.assign(step.taker, plays)
-  }
-
   plays
 }

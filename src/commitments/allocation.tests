@@ -107,14 +107,15 @@ test "an order is moved out of a slice that was added for it, as out of any othe
   expect allocation.row(0) == [10, 3]
 }
 
-// If they missed some, the answers would be the same, but the chains would be slow to find them.
-test "surveys alone find all the room that chains do" (seed: u64) {
+// If they missed some, the answers would be the same, but the rest would be slow to find.
+test "moves in bulk alone find all the room that moves one by one do" (seed: u64) {
   var rng = random.new(seed)
-  var chained = Allocation(List.filled_by(40, _ => Count(rng.below(16)))), surveyed = copy chained
+  var one_by_one = Allocation(List.filled_by(40, _ => Count(rng.below(16))))
+  var in_bulk = copy one_by_one
   for order in 0..60 {
     slices = reach(Set.of(List.filled_by(3, _ => Size(rng.below(40)))).keys().sorted())
     wanted = Count(rng.below(12))
-    _ = surveyed.add(slices, 0)
-    expect surveyed.take_in_bulk(order, wanted) == chained.add(slices, wanted)
+    _ = in_bulk.add(slices, 0)
+    expect in_bulk.take_in_bulk(order, wanted) == one_by_one.add(slices, wanted)
   }
 }
