@@ -1,9 +1,10 @@
 // Shares the slices' plays among orders, one order at a time. Slices and orders are known by
 // number.
 //
-// This is a maximum flow, found by shortest augmenting paths. A path runs from order to order, and
-// each of its steps moves plays in many slices at once, so small slices don't each need a search.
-// But a sale of all that's left may move thousands of orders, and can't afford a search for each.
+// This is a maximum flow. A new order takes the spare plays that it can reach, and then room is
+// made for it along chains of orders: it takes plays from one, which takes as many from another,
+// and so on, until the last takes spare ones. There are two ways to find chains, which `Moves`
+// compares. Each has a file of its own, and neither calls the other.
 part one_by_one, in_bulk, proofs/allocation
 
 import ./audience { Count }
@@ -125,17 +126,18 @@ pub fn Allocation.new(capacities: [Count]) -> Allocation {
 }
 
 // How room is made. The totals are the same either way, but the plays may end up in other slices.
-// A plan is made `by_chain`, and a trial `in_bulk`, which needs far fewer searches.
-pub type Moves = by_chain | in_bulk
+pub type Moves =
+  // Each search finds one of the shortest chains, and each order in it moves to its earliest spare
+  // plays. A plan promises that, so it has to be made this way.
+  | one_by_one
+  // Each search finds many chains, which is far quicker when thousands of orders have to move, as
+  // in a sale of all that's left. But an order may be sent past its earliest spare plays, so this
+  // is only for a trial sale, of which nothing is shown but the total.
+  | in_bulk
 
 // Adds an order, and returns how many of the plays that it wants it gets. Earlier orders may be
 // moved to make room for it, but each keeps its total.
-pub fn Allocation.add(
-  edit self,
-  take reach: Reach,
-  wanted: Count,
-  moves: Moves = :by_chain,
-) -> Count {
+pub fn Allocation.add(edit self, take reach: Reach, wanted: Count, moves: Moves) -> Count {
   proved require is_well_formed(reach, @stocks.size)
   claim terminates
   claim never panics
@@ -156,31 +158,10 @@ pub fn Allocation.add(
   @is_stuck.push(false)
 
   var given = @take_spare(order, wanted)
-
-  // The chains below still have the last word, as only their search shows that an order is stuck.
   if moves is :in_bulk { given += @take_in_bulk(order, wanted - given) }
-  while given < wanted and not @is_stuck[order] {
-    // However earlier orders are moved, only the new one's total changes.
-    invariant every earlier in 0..order { @total(earlier) == (old self).total(earlier) }
 
-    invariant @took_all_spare(order, old @stocks) or given == wanted
-    invariant @stays_sold_out(old @stocks)
-    invariant @can_go_back_to(old @is_stuck)
-    invariant @is_stuck[order] or @is_stuck == old @is_stuck + [false]
-
-    // Each pass wins at least one play, or finds that the order is stuck.
-    decreases wanted - given + if @is_stuck[order] { 0 } else { 1 }
-
-    match @find_room(order) {
-      :chain(chain) => {
-        @make_room(chain, wanted - given)
-        given += @take_spare(order, wanted - given)
-      }
-      :no_room(is_stuck) => @is_stuck = is_stuck
-    }
-  }
-
-  given
+  // This follows moves in bulk too, since only its search can show that an order is stuck.
+  given + @take_one_by_one(order, wanted - given)
 }
 
 // The orders in `was_stuck` would still be stuck without the latest one.

@@ -83,7 +83,7 @@ pub fn Ledger.new(capacities: [Count]) -> Ledger {
 
 // Adds an order, and returns its total. It gets what it can of each goal in turn, and then catches
 // up. Earlier orders may be moved, but keep their totals and their plays toward each goal.
-pub fn Ledger.book(edit self, legs: [Leg], wanted: Count, moves: Moves = :by_chain) -> Count {
+pub fn Ledger.book(edit self, legs: [Leg], wanted: Count, moves: Moves) -> Count {
   spec latest = old @bookings.size
 
   proved require are_legs(legs, @slice_count) and legs.sum(leg => leg.goal) == wanted

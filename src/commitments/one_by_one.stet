@@ -2,6 +2,42 @@
 // each of them moves plays in many slices at once, so small slices don't each need a search.
 part of allocation
 
+// Gives an order up to `wanted` more plays, by moving others aside, and returns how many. If that's
+// fewer, the order is left stuck.
+fn Allocation.take_one_by_one(edit self, order: Size, wanted: Count) -> Count {
+  proved require order < @reaches.size and @total(order) + wanted <= Int.max_value()
+  claim terminates
+  claim never panics
+  claim result <= wanted and @has_given(order, result, old self)
+  claim if wanted == 0 { identical(@stocks, old @stocks) }
+  claim result == wanted or @is_stuck[order]
+  claim are_stuck(old @is_stuck, @stocks, @reaches)
+  claim every other, was_stuck in old @is_stuck {
+    if was_stuck { @is_stuck[other] }
+  }
+
+  var taken: Count = 0
+  while taken < wanted and not @is_stuck[order] {
+    invariant taken <= wanted and @has_given(order, taken, old self)
+    invariant if wanted == 0 { identical(@stocks, old @stocks) }
+    invariant are_stuck(old @is_stuck, @stocks, @reaches)
+    invariant @is_stuck[order] or @is_stuck == old @is_stuck
+
+    // Each pass wins at least one play, or finds that the order is stuck.
+    decreases wanted - taken + if @is_stuck[order] { 0 } else { 1 }
+
+    match @find_room(order) {
+      :chain(chain) => {
+        @make_room(chain, wanted - taken)
+        taken += @take_spare(order, wanted - taken)
+      }
+      :no_room(is_stuck) => @is_stuck = is_stuck
+    }
+  }
+
+  taken
+}
+
 // A chain's first order reaches spare plays, each holds plays that the next could use, and the last
 // is the one that needs room. If there's no chain, every order that the search met is stuck too.
 type Room = chain(orders: List<Size>) | no_room(is_stuck: List<Bool>)

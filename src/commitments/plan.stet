@@ -186,7 +186,7 @@ fn allocate(supplies: [Supply], take orders: List<Order>, take demands: List<Dem
 
     spec before = ledger
     proof demand_is_valid(orders[at], demand)
-    planned.push(serve(edit ledger, demand, supplies, edit reaches, :by_chain))
+    planned.push(serve(edit ledger, demand, supplies, edit reaches, :one_by_one))
     proof serving_is_fair(before, ledger, supplies, demands)
   }
 
