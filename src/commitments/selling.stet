@@ -2,22 +2,44 @@
 // the plan's ledger.
 part of plan
 
+// The rival has one more order, for `target`, and costs every signed one nothing.
+spec fn Plan.admits_newcomer(self, rival: [List<Count>], target: Target) -> Bool {
+  is_possible(rival, @supplies, @demands + [Demand { target, plays: Int.max_value() }])
+    and every order, demand in @demands {
+      costs_nothing(rival[order], demand, @ledger.bookings[order], @supplies)
+    }
+}
+
+// A newcomer can be given that many plays, and no more.
+spec fn Plan.is_most_sellable(self, plays: Count, target: Target) -> Bool {
+  (any rival: List<List<Count>> {
+    @admits_newcomer(rival, target) and rival[@orders.size].sum() == plays
+  })
+    and every rival: List<List<Count>> {
+      if @admits_newcomer(rival, target) { rival[@orders.size].sum() <= plays }
+    }
+}
+
+// A newcomer can be given that many plays, with exactly its goal in each week of the flight.
+spec fn Plan.can_sell_evenly(self, plays: Count, target: Target, flight: [Week]) -> Bool {
+  any rival: List<List<Count>> {
+    @admits_newcomer(rival, target)
+      and rival[@orders.size].sum() == plays
+      and every at, week in flight {
+        plays_in(week, rival[@orders.size], @supplies) == even_share(plays, flight.size, at)
+      }
+  }
+}
+
 // The most plays that a new order for `target` could get at no signed order's cost.
 // Targets compete for the same plays, so the answers for several of them can't be added up.
 pub fn Plan.sellable(self, target: Target) -> Count {
   claim terminates
   claim never panics
-  claim any rival: List<List<Count>> {
-    @admits_newcomer(rival, target) and rival[@orders.size].sum() == result
-  }
+  claim @is_most_sellable(result, target)
 
-  claim every rival: List<List<Count>> {
-    if @admits_newcomer(rival, target) { rival[@orders.size].sum() <= result }
-  }
-
-  trial = @serve_last(Demand { target, plays: Int.max_value() })
-  proof trial_sells_the_most(self, trial, target)
-  trial.bookings[@orders.size].total
+  var trial = copy @ledger
+  @sell_most(target, edit trial)
 }
 
 pub data SellableWeek { week: Week, plays: Count }
@@ -46,27 +68,11 @@ pub fn Plan.sellable_by_week(self, target: Target) -> SellableByWeek {
     invariant trial.rearranges(@ledger) and weeks.map(row => row.week) == listed[..at]
     invariant every row in weeks { @is_most_sellable(row.plays, target.only_in(row.week)) }
 
-    weeks.push(SellableWeek { week, plays: @try_selling(target.only_in(week), edit trial) })
+    weeks.push(SellableWeek { week, plays: @sell_most(target.only_in(week), edit trial) })
+    trial.cancel_latest(@ledger)
   }
 
-  SellableByWeek { weeks, total: @try_selling(target, edit trial) }
-}
-
-// Sells all that it can to `target` in a copy of the ledger, and then cancels the sale.
-fn Plan.try_selling(self, target: Target, edit trial: Ledger) -> Count {
-  proved require trial.rearranges(@ledger)
-  claim terminates
-  claim never panics
-  claim trial.rearranges(@ledger) and @is_most_sellable(result, target)
-
-  var reaches = Reaches()
-  demand = Demand { target, plays: Int.max_value() }
-  plays = serve(edit trial, demand, @supplies, edit reaches, :in_bulk)
-
-  // The rivals that a ledger admits depend on its promises, and not on where its plays lie.
-  proof trial_sells_the_most(self, trial, target)
-  trial.cancel_latest(@ledger)
-  plays
+  SellableByWeek { weeks, total: @sell_most(target, edit trial) }
 }
 
 fn forecast_weeks(supplies: [Supply], asked: Weeks?) -> List<Week> {
@@ -128,9 +134,10 @@ pub fn Plan.sellable_evenly(self, target: Target) -> Count {
 
     demand.quotas = Pacing {}.quotas(demand.plays, flight)
     proof paced_demand_is_valid(demand, Pacing {}, flight)
-    trial = @serve_last(demand)
+    var trial = copy @ledger
+    sold = @serve_last(demand, edit trial)
     proof full_trial_can_be_sold(self, trial, demand, flight)
-    if trial.bookings[@orders.size].total == demand.plays { return demand.plays }
+    if sold == demand.plays { return demand.plays }
     (full_weeks, given) = trial.bottleneck(@orders.size)
     proof bottleneck_limits_even_orders(self, trial, demand, flight, full_weeks, given)
     largest = largest_even_order(flight.size, full_weeks, given)
@@ -139,41 +146,28 @@ pub fn Plan.sellable_evenly(self, target: Target) -> Count {
   }
 }
 
-// A copy of the ledger, with one more order.
-fn Plan.serve_last(self, demand: Demand) -> Ledger {
-  proved require demand.is_valid()
+// Sells all that it can to `target` in the trial, and returns how many plays that is.
+fn Plan.sell_most(self, target: Target, edit trial: Ledger) -> Count {
+  proved require trial.rearranges(@ledger)
   claim terminates
   claim never panics
-  claim has_served(result, @ledger, demand, @supplies)
+  claim @is_most_sellable(result, target) and trial.can_go_back_to(@ledger)
 
-  var trial = copy @ledger, reaches = Reaches()
-  _ = serve(edit trial, demand, @supplies, edit reaches, :in_bulk)
-  trial
+  plays = @serve_last(Demand { target, plays: Int.max_value() }, edit trial)
+  proof trial_sells_the_most(self, trial, target)
+  plays
 }
 
-// The rival has one more order, for `target`, and costs every signed one nothing.
-spec fn Plan.admits_newcomer(self, rival: [List<Count>], target: Target) -> Bool {
-  is_possible(rival, @supplies, @demands + [Demand { target, plays: Int.max_value() }])
-    and every order, demand in @demands {
-      costs_nothing(rival[order], demand, @ledger.bookings[order], @supplies)
-    }
-}
+// Serves one more order in the trial, and returns its total. The signed orders' plays may lie
+// anywhere beforehand, since the rivals that a ledger admits depend only on its promises.
+fn Plan.serve_last(self, demand: Demand, edit trial: Ledger) -> Count {
+  proved require demand.is_valid() and trial.rearranges(@ledger)
+  claim terminates
+  claim never panics
+  claim has_served(trial, @ledger, demand, @supplies)
+  claim result == trial.bookings[@orders.size].total
+  claim if demand.quotas.is_empty() { trial.can_go_back_to(@ledger) }
 
-spec fn Plan.is_most_sellable(self, plays: Count, target: Target) -> Bool {
-  (any rival: List<List<Count>> {
-    @admits_newcomer(rival, target) and rival[@orders.size].sum() == plays
-  })
-    and every rival: List<List<Count>> {
-      if @admits_newcomer(rival, target) { rival[@orders.size].sum() <= plays }
-    }
-}
-
-spec fn Plan.can_sell_evenly(self, plays: Count, target: Target, flight: [Week]) -> Bool {
-  any rival: List<List<Count>> {
-    @admits_newcomer(rival, target)
-      and rival[@orders.size].sum() == plays
-      and every at, week in flight {
-        plays_in(week, rival[@orders.size], @supplies) == even_share(plays, flight.size, at)
-      }
-  }
+  var reaches = Reaches()
+  serve(edit trial, demand, @supplies, edit reaches, :in_bulk)
 }
