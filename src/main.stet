@@ -2,7 +2,7 @@
 import cli
 import io
 import system
-import ./commitments/audience { Count, Target }
+import ./commitments/audience { Target }
 import ./commitments/forecast { Forecast }
 import ./commitments/pacing { flight_of }
 import ./commitments/plan { Plan, UnpaceableTarget }
@@ -35,20 +35,28 @@ claim before Forecast.new(_, downloads) {
 // Shares forecast podcast plays among signed orders. FOLDER holds episodes.csv, forecast.csv and
 // orders.csv.
 type Command =
-  | plan(folder: cli.File)                // list the plays that each order gets in each slice
-  | shortfalls(folder: cli.File)          // list the orders that can't be delivered in full
-  | pacing(folder: cli.File)              // list each week of each paced order, against its goal
-  | sellable(folder: cli.File, Audience)  // count the plays that can still be sold to an audience
+  // list the plays that each order gets in each slice
+  | plan(folder: cli.File)
+  // list the orders that can't be delivered in full
+  | shortfalls(folder: cli.File)
+  // list each week of each paced order, against its goal
+  | pacing(folder: cli.File)
+  // count the plays that can still be sold to an audience
+  | sellable(folder: cli.File, Audience, SaleFlags)
 
 data Audience {
   shows: List<Listable>,      // only this show, or any of several
   countries: List<Listable>,  // only this country, or any of several
   weeks: Weeks?,              // only these weeks, as in 2027-W03 or 2027-W03..2027-W06
-  even: Bool,                 // only what can be paced evenly over --weeks
-  by_week: Bool,              // list each forecast week alone, and then what they can sell together
+}
+
+data SaleFlags {
+  even: Bool,     // only what can be paced evenly over --weeks
+  by_week: Bool,  // list each forecast week alone, and then what they can sell together
 } where not (even and by_week), "--by-week can't be used with --even"
 
 Command is cli.Cli
+SaleFlags is cli.Cli
 
 Audience is cli.Cli {
   shows as "--show NAME", countries as "--country NAME", weeks as "--weeks WEEKS"
@@ -60,6 +68,12 @@ fn Audience.target(self) -> Target {
     countries: @countries.map(name => name.text()),
     weeks: @weeks,
   }
+}
+
+type Sale = plain | even | by_week
+
+fn SaleFlags.sale(self) -> Sale {
+  if @even { :even } else if @by_week { :by_week } else { :plain }
 }
 
 data BadInput { message: Text }
@@ -99,27 +113,24 @@ fn answer(command: Command) -> Text {
     :plan(folder) => reports.deliveries(read_plan(folder))
     :shortfalls(folder) => reports.shortfalls(read_plan(folder))
     :pacing(folder) => reports.pacing(read_plan(folder))
-    :sellable(folder, audience) if audience.by_week => {
-      target = audience.target()
-      reports.sellable_by_week(read_plan(folder, target), target)
-    }
-    :sellable(folder, audience) => {
-      plays = count_sellable(folder, audience) catch UnpaceableTarget(e) {
+    :sellable(folder, audience, flags) => {
+      answer_sale(folder, audience.target(), flags.sale()) catch UnpaceableTarget(e) {
         fail BadInput { message: "--weeks: {e}" }
       }
-
-      "{plays}\n"
     }
   }
 }
 
-fn count_sellable(folder: cli.File, audience: Audience) -> Count {
-  target = audience.target()
-  if not audience.even { return read_plan(folder, target).sellable(target) }
-
+fn answer_sale(folder: cli.File, target: Target, sale: Sale) -> Text {
   // The plan would refuse this too, but can take minutes to make.
-  if flight_of(target.weeks) is none { fail UnpaceableTarget {} }
-  read_plan(folder, target).sellable_evenly(target)
+  if sale is :even and flight_of(target.weeks) is none { fail UnpaceableTarget {} }
+
+  plan = read_plan(folder, target)
+  match sale {
+    :plain => "{plan.sellable(target)}\n"
+    :even => "{plan.sellable_evenly(target)}\n"
+    :by_week => reports.sellable_by_week(plan, target)
+  }
 }
 
 fn main() -> u8 {
