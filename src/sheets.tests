@@ -264,7 +264,7 @@ test "no space around its heading leaves an order silently unpaced" {
       if space is ' ' | '\t' {
         expect read_orders(text)[0].pacing == Pacing {}
       } else {
-        expect read_orders(text) fails MisspelledPacing { .. }
+        expect read_orders(text) fails csv_file.Fault.misspelled_heading(_, _)
       }
     }
   }
