@@ -10,39 +10,52 @@ const max_links = 255
 // Whether the way to `name` leaves the folder at any point. If it breaks off first, reading the
 // file will say why.
 pub fn leads_outside(folder: Path, name: Str) -> Bool {
+  if walk(folder, name, absolute => below(folder, absolute)) is not :outside { return false }
+
+  // An absolute link may only have seemed to leave. A guess is believed if it leads to a file or a
+  // folder.
+  guessed =
+    walk(folder, name, absolute => below(folder, absolute) else guess_below(folder, absolute))
+  guessed is not :inside
+}
+
+type Ending = inside | outside | nothing_to_read
+
+// Goes from the folder to `name`, one name at a time. `locate` is given each absolute link's
+// target, with a slash added, and returns the part of it that's below the folder, if it's in there.
+fn walk<E>(folder: Path, name: Str, locate: fn(Str) -> Text? fails E) -> Ending {
   // `entered` has only real folders, and the next name to go to is the last in `ahead`.
-  var entered = List<Text>(), ahead: List<Text> = [name], links = 0, has_guessed = false
+  var entered = List<Text>(), ahead: List<Text> = [name], links = 0
   while ahead.pop() is some(next) {
     if next is "" | "." { continue }
     if next == ".." {
-      if entered.pop() is none { return true }
+      if entered.pop() is none { return :outside }
       continue
     }
 
     entered.push(next)
-    path = folder.inside(entered.join("/")) else return false
-    match file_details.metadata(path, false)?.kind {
+    path = folder.inside(entered.join("/")) else return :inside
+    found = file_details.metadata(path, false) else return :nothing_to_read
+    match found.kind {
       :folder => {}
-      :file => return false
-      :link if links < max_links => {
+      :file => return :inside
+      :pipe | :socket | :char_device | :block_device | :unknown => return :nothing_to_read
+      :link => {
+        if links == max_links { return :nothing_to_read }
         links += 1
         _ = entered.pop()
         var target = system.decode_file_name(file_details.link_target(path))
         if target.starts_with("/") {
-          ended = "{target}/"
-          known = below(folder, ended)
-          if known is none { has_guessed = true }
-          target = known else guess_below(folder, ended) else return true
+          target = locate("{target}/") else return :outside
           entered.clear()
         }
 
         ahead.append(target.split('/').map(step => copy step).reversed())
       }
-      else => return has_guessed
     }
   }
 
-  false
+  :inside
 }
 
 // The rest of an absolute path that ends in a slash, if it begins with the folder's.
@@ -53,11 +66,17 @@ fn below(folder: Path, absolute: Str) -> Text? {
   if rest is some(steps) { "{relative}/../{steps}" } else { relative }
 }
 
-// A link may also begin with the working folder, and go on as the command line does, through a link
-// or a `..`. The limits hide the working folder, so any beginning is taken for it if that leads to
-// a file. The runtime still refuses to read one that's outside.
+// Say that /work/current is a link to /work/real, and the host runs `plan current` in /work. If
+// orders.csv is a link to /work/current/good.csv, it stays in the folder, but `below` only knows
+// the folder as `current` and /work/real. The limits hide the working folder, so this takes
+// whatever comes before /current/ for it, and returns good.csv/.
+//
+// So a link to /elsewhere/current/good.csv passes too, if the folder has a good.csv of its own. The
+// runtime then refuses to read it.
 fn guess_below(folder: Path, absolute: Str) -> Text? {
   typed = folder.display().split('/').filter(step => step is not "" | ".").map(step => "/{step}")
+
+  // If FOLDER was typed through no link or `..`, there's no other spelling to guess at.
   if io.real_path(folder).ends_with(typed.join("")) { return none }
   absolute.cut_text("{typed.join("")}/").1.map(rest => copy rest)
 }
