@@ -8,29 +8,13 @@ import ./commitments/pacing { flight_of }
 import ./commitments/plan { Plan, UnpaceableTarget }
 import ./commitments/weeks { Weeks }
 import ./links
-import ./names { Listable, are_alike }
+import ./names { Listable }
 import ./reports
 import ./sheets
 
 // Every answer comes from a Forecast, and none is made from a file that has alike names.
-claim before Forecast.new(episodes, _) {
-  every one in episodes {
-    every other in episodes {
-      not are_alike(one.show, other.show)
-        and not (one.show == other.show and are_alike(one.name, other.name))
-    }
-  }
-}
-
-claim before Forecast.new(_, downloads) {
-  every one in downloads {
-    every other in downloads {
-      not are_alike(one.slice.show, other.slice.show)
-        and not are_alike(one.slice.country, other.slice.country)
-        and not (one.slice.show == other.slice.show and are_alike(one.episode, other.episode))
-    }
-  }
-}
+claim before Forecast.new(episodes, _) { sheets.episodes_have_no_alike_names(episodes) }
+claim before Forecast.new(_, downloads) { sheets.downloads_have_no_alike_names(downloads) }
 
 // Shares forecast podcast plays among signed orders. FOLDER holds episodes.csv, forecast.csv and
 // orders.csv.

@@ -6,7 +6,7 @@ import ./commitments/pacing { Pacing }
 import ./commitments/plan { Order }
 import ./commitments/weeks { Week, Weeks }
 import ./csv_file { CsvFile }
-import ./names { Label, Listable, Name, NameList }
+import ./names { Label, Listable, Name, NameList, are_alike }
 import ./spelling { Mention }
 
 data EpisodeRow { show: Listable, episode: Name, breaks: Count }
@@ -28,6 +28,8 @@ ForecastRow is csv.Csv
 OrderRow is csv.Csv
 
 pub fn read_episodes(text: Str) -> List<Episode> {
+  claim if succeeds { episodes_have_no_alike_names(result) }
+
   file = CsvFile(text)
   episodes = file.rows<EpisodeRow>()
     .map(row => Episode { show: row.show.text(), name: row.episode.text(), breaks: row.breaks })
@@ -36,7 +38,18 @@ pub fn read_episodes(text: Str) -> List<Episode> {
   episodes
 }
 
+pub spec fn episodes_have_no_alike_names(episodes: [Episode]) -> Bool {
+  every one in episodes {
+    every other in episodes {
+      not are_alike(one.show, other.show)
+        and not (one.show == other.show and are_alike(one.name, other.name))
+    }
+  }
+}
+
 pub fn read_downloads(text: Str) -> List<Downloads> {
+  claim if succeeds { downloads_have_no_alike_names(result) }
+
   file = CsvFile(text)
   downloads = file.rows<ForecastRow>().map(row => Downloads {
     slice: Slice { week: row.week, show: row.show.text(), country: row.country.text() },
@@ -48,6 +61,16 @@ pub fn read_downloads(text: Str) -> List<Downloads> {
   file.refuse_alike(downloads.map(row => Mention.country(row.slice.country)))
   file.refuse_alike(downloads.map(row => Mention.episode(row.slice.show, row.episode)))
   downloads
+}
+
+pub spec fn downloads_have_no_alike_names(downloads: [Downloads]) -> Bool {
+  every one in downloads {
+    every other in downloads {
+      not are_alike(one.slice.show, other.slice.show)
+        and not are_alike(one.slice.country, other.slice.country)
+        and not (one.slice.show == other.slice.show and are_alike(one.episode, other.episode))
+    }
+  }
 }
 
 pub fn read_orders(text: Str) -> List<Order> {
