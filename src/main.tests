@@ -24,14 +24,7 @@ fn refused(message: Str) -> CommandResult {
 
 test "plan lists each order's plays in each slice" with scenarios {
   with_example(() => {
-    write_file(
-      "in/orders.csv",
-      """
-        order,advertiser,priority,plays,shows,countries,weeks
-        broad,A,1,32000,Cold Cases,,
-        =narrow,B,2,11000,Cold Cases,GB,
-        """,
-    )
+    write_orders(["broad,A,1,32000,Cold Cases,,", "=narrow,B,2,11000,Cold Cases,GB,"])
 
     expected = """
       week,show,country,order,plays
@@ -53,15 +46,7 @@ test "shortfalls lists only the orders that are short" with scenarios {
 
 test "shortfalls come by priority and then as listed, with no formula in them" with scenarios {
   with_example(() => {
-    write_file(
-      "in/orders.csv",
-      """
-        order,advertiser,priority,plays,shows,countries,weeks
-        low,A,10,1,,GB,2027-W03
-        z,B,9,6001,,GB,2027-W03
-        @a,+C,9,2,,GB,2027-W03
-        """,
-    )
+    write_orders(["low,A,10,1,,GB,2027-W03", "z,B,9,6001,,GB,2027-W03", "@a,+C,9,2,,GB,2027-W03"])
 
     expected = """
       order,advertiser,ordered,planned,missing
@@ -142,13 +127,7 @@ test "a name that no forecast has gets one warning, and the answer still comes" 
 
 test "an order gets no plays under a name that differs in case" with scenarios {
   with_example(() => {
-    write_file(
-      "in/orders.csv",
-      """
-        order,advertiser,priority,plays,shows,countries,weeks
-        a,A,1,5,cold cases;Morning Brief,gb;US,
-        """,
-    )
+    write_orders(["a,A,1,5,cold cases;Morning Brief,gb;US,"])
 
     expect run_command("plan in") == CommandResult {
       stdout: "week,show,country,order,plays\n2027-W02,Morning Brief,US,a,5\n",
@@ -217,7 +196,7 @@ test "no control character in any name reaches the terminal" with scenarios {
     write_file("in/episodes.csv", episodes.replace(cell, spoiled))
     write_file("in/forecast.csv", downloads.replace(cell, spoiled))
     write_file("in/orders.csv", orders.replace(cell, spoiled))
-    for command in ["plan in", "shortfalls in", "sellable in"] {
+    for command in every_command {
       ran = run_command(command)
       expect not (ran.stdout + ran.stderr).replace("\n", "").has_controls()
     }
@@ -227,7 +206,7 @@ test "no control character in any name reaches the terminal" with scenarios {
 test "every command refuses a row that's repeated in another case" with scenarios {
   with_example(() => {
     write_file("in/forecast.csv", downloads + "Morning Brief,211,us,2027-W02,20000\n")
-    expect run_command(each("plan in", "shortfalls in", "sellable in"))
+    expect run_command(each(every_command))
       == refused(`in/forecast.csv: the country "US" on line 2 is also spelled "us" on line 9`)
   })
 }
@@ -362,15 +341,9 @@ fn with_forecast(rows: [Text], scene: fn()) {
     write_file("in/episodes.csv", "show,episode,breaks\nS,1,1\n")
     lines = rows.map(row => "S,1,{row}\n").join("")
     write_file("in/forecast.csv", "show,episode,country,week,downloads\n{lines}")
-    sign([])
+    write_orders([])
     scene()
   })
-}
-
-// Each row is an order of Acme's, as id, priority, plays, countries, weeks and pacing.
-fn sign(rows: [Text]) {
-  header = "advertiser,shows,order,priority,plays,countries,weeks,pacing\n"
-  write_file("in/orders.csv", header + rows.map(row => "Acme,,{row}\n").join(""))
 }
 
 // The rows of a report that came with no warning.
@@ -393,38 +366,38 @@ fn weekly(order: Str) -> Text {
 test "a paced order is spread over its weeks, across a long year's end" with scenarios {
   with_forecast(["US,2026-W52,100", "US,2026-W53,100", "US,2027-W01,100"], () => {
     for pacing in ["even", "even+50%"] {
-      sign(["a,1,200,,2026-W52..2027-W01,{pacing}"])
+      write_orders(["a,Acme,1,200,,,2026-W52..2027-W01,{pacing}"], ",pacing")
       expect weekly("a") == "W52:67 W53:67 W01:66"
     }
 
-    sign(["a,1,200,,2026-W52..2027-W01,"])
+    write_orders(["a,Acme,1,200,,,2026-W52..2027-W01,"], ",pacing")
     expect weekly("a") == "W52:100 W53:100"
     expect run_command("pacing in") == CommandResult { stdout: "order,week,goal,planned,behind\n" }
 
-    sign(["a,1,2,,2026-W52..2027-W01,even"])
+    write_orders(["a,Acme,1,2,,,2026-W52..2027-W01,even"], ",pacing")
     expect report("pacing") == ["a,2026-W52,1,1,0", "a,2026-W53,1,1,0", "a,2027-W01,0,0,0"]
   })
 }
 
 test "a thin week is made up as far as the leeway allows" with scenarios {
   with_forecast(thin, () => {
-    sign(["a,1,300,,2027-W01..2027-W03,even"])
+    write_orders(["a,Acme,1,300,,,2027-W01..2027-W03,even"], ",pacing")
     expect weekly("a") == "W01:100 W02:40 W03:100"
     expect report("shortfalls") == ["a,Acme,300,240,60"]
 
-    sign(["a,1,300,,2027-W01..2027-W03,even+50%"])
+    write_orders(["a,Acme,1,300,,,2027-W01..2027-W03,even+50%"], ",pacing")
     expect report("shortfalls").is_empty()
     expect report("pacing")
       == ["a,2027-W01,100,150,0", "a,2027-W02,100,40,60", "a,2027-W03,100,110,0"]
 
-    sign(["a,1,301,,2027-W01..2027-W03,even+25%"])
+    write_orders(["a,Acme,1,301,,,2027-W01..2027-W03,even+25%"], ",pacing")
     expect weekly("a") == "W01:126 W02:40 W03:125"
   })
 }
 
 test "a week with no forecast still has a goal, and gets no warning" with scenarios {
   with_forecast([thin[0], thin[2]], () => {
-    sign(["a,1,300,,2027-W01..2027-W03,even"])
+    write_orders(["a,Acme,1,300,,,2027-W01..2027-W03,even"], ",pacing")
     expect weekly("a") == "W01:100 W03:100"
     expect report("pacing")[1] == "a,2027-W02,100,0,100"
   })
@@ -432,23 +405,29 @@ test "a week with no forecast still has a goal, and gets no warning" with scenar
 
 test "a paced order moves an unpaced one aside, for its earliest goal first" with scenarios {
   with_forecast(flat, () => {
-    sign(["b,1,180,,,", "p,2,120,,2027-W01..2027-W02,even"])
+    write_orders(["b,Acme,1,180,,,,", "p,Acme,2,120,,,2027-W01..2027-W02,even"], ",pacing")
     expect weekly("p") == "W01:60 W02:60" and weekly("b") == "W01:40 W02:40 W03:100"
 
-    sign(["b,1,230,,,", "p,2,120,,2027-W01..2027-W02,even"])
+    write_orders(["b,Acme,1,230,,,,", "p,Acme,2,120,,,2027-W01..2027-W02,even"], ",pacing")
     expect weekly("p") == "W01:60 W02:10" and weekly("b") == "W01:40 W02:90 W03:100"
   })
 }
 
 test "a paced order never drops below a goal for a later one" with scenarios {
   with_forecast(flat, () => {
-    sign(["p,1,100,,2027-W01..2027-W02,even+100%"])
+    write_orders(["p,Acme,1,100,,,2027-W01..2027-W02,even+100%"], ",pacing")
     expect run_command("sellable in --weeks 2027-W01") == CommandResult { stdout: "50\n" }
 
-    sign(["p,1,100,,2027-W01..2027-W02,even+100%", "n,2,80,,2027-W01,"])
+    write_orders(
+      ["p,Acme,1,100,,,2027-W01..2027-W02,even+100%", "n,Acme,2,80,,,2027-W01,"],
+      ",pacing",
+    )
     expect weekly("n") == "W01:50" and weekly("p") == "W01:50 W02:50"
 
-    sign(["p,2,100,,2027-W01..2027-W02,even+100%", "n,1,80,,2027-W01,"])
+    write_orders(
+      ["p,Acme,2,100,,,2027-W01..2027-W02,even+100%", "n,Acme,1,80,,,2027-W01,"],
+      ",pacing",
+    )
     expect weekly("n") == "W01:80" and weekly("p") == "W01:20 W02:80"
     expect report("shortfalls").is_empty()
   })
@@ -456,17 +435,20 @@ test "a paced order never drops below a goal for a later one" with scenarios {
 
 test "catch-up plays move between weeks, and that room is sellable" with scenarios {
   with_forecast(thin, () => {
-    sign(["a,1,300,,2027-W01..2027-W03,even+50%"])
+    write_orders(["a,Acme,1,300,,,2027-W01..2027-W03,even+50%"], ",pacing")
     expect run_command("sellable in --weeks 2027-W01") == CommandResult { stdout: "90\n" }
 
-    sign(["a,1,300,,2027-W01..2027-W03,even+50%", "n,2,100,,2027-W01,"])
+    write_orders(
+      ["a,Acme,1,300,,,2027-W01..2027-W03,even+50%", "n,Acme,2,100,,,2027-W01,"],
+      ",pacing",
+    )
     expect weekly("n") == "W01:90" and weekly("a") == "W01:110 W02:40 W03:150"
   })
 }
 
 test "a paced order moves between countries within each week" with scenarios {
   with_forecast([flat[0], flat[1], "GB,2027-W01,100", "GB,2027-W02,100"], () => {
-    sign(["p,1,200,,2027-W01..2027-W02,even", "g,2,200,GB,,"])
+    write_orders(["p,Acme,1,200,,,2027-W01..2027-W02,even", "g,Acme,2,200,,GB,,"], ",pacing")
     expect report("shortfalls").is_empty()
     expect report("plan") == [
       "2027-W01,S,GB,g,100",
@@ -479,7 +461,13 @@ test "a paced order moves between countries within each week" with scenarios {
 
 test "pacing comes in the order of serving, with plan's warnings and no formula" with scenarios {
   with_forecast(flat, () => {
-    sign(["low,2,5,,2027-W01,even", "z,1,6,FR,2027-W02,even", "u,1,7,,,", "=a,1,8,,2027-W01,even"])
+    write_orders(
+      [
+        "low,Acme,2,5,,,2027-W01,even", "z,Acme,1,6,,FR,2027-W02,even", "u,Acme,1,7,,,,",
+        "=a,Acme,1,8,,,2027-W01,even",
+      ],
+      ",pacing",
+    )
     expected = """
       order,week,goal,planned,behind
       z,2027-W02,6,0,6
@@ -493,10 +481,10 @@ test "pacing comes in the order of serving, with plan's warnings and no formula"
 }
 
 test "every command refuses bad pacing, and a flight of no weeks or too many" with scenarios {
-  command = each("plan in", "shortfalls in", "pacing in", "sellable in")
+  command = each(every_command)
   with_forecast(flat, () => {
     for pacing in ["evenly", "even+25", "even+2.5%", "even+-5%", "even+1001%"] {
-      sign(["a,1,9,,2027-W01,{pacing}"])
+      write_orders(["a,Acme,1,9,,,2027-W01,{pacing}"], ",pacing")
       expect run_command(command) == refused(
         "in/orders.csv: pacing: must be empty, even, or even with a whole leeway from 0% to 1000%, "
           + "such as even+25%, on line 2"
@@ -504,11 +492,11 @@ test "every command refuses bad pacing, and a flight of no weeks or too many" wi
     }
 
     for weeks in ["", "2027-W01..2029-W01"] {
-      sign(["a,1,9,,{weeks},even"])
+      write_orders(["a,Acme,1,9,,,{weeks},even"], ",pacing")
       expect run_command(command) == refused(`order "a" is paced, so it needs from 1 to 104 weeks`)
     }
 
-    sign(["a,1,9,,2027-W01..2028-W52,even"])
+    write_orders(["a,Acme,1,9,,,2027-W01..2028-W52,even"], ",pacing")
     expect run_command(command).exit_code == 0
   })
 }
@@ -524,7 +512,7 @@ test "what's sellable evenly is limited by the thinnest week" with scenarios {
 test "weeks that are sold evenly share the room that other orders can make" with scenarios {
   weeks = each("2027-W01", "2027-W02", "2027-W01..2027-W02")
   with_forecast(flat, () => {
-    sign(["b,1,230,,,"])
+    write_orders(["b,Acme,1,230,,,"])
     expect run_command("sellable in --even --weeks {weeks}") == CommandResult { stdout: "70\n" }
   })
 }
@@ -542,20 +530,15 @@ test "sellable --even needs from 1 to 104 weeks" with scenarios {
   })
 }
 
-fn sign_under(heading: Str) {
-  header = "order,advertiser,priority,plays,shows,countries,weeks,{heading}\n"
-  write_file("in/orders.csv", header + "a,Acme,1,90,,,2027-W01..2027-W03,even\n")
-}
-
 test "every command refuses a misspelled pacing heading, and gives it" with scenarios {
-  command = each("plan in", "shortfalls in", "pacing in", "sellable in", "sellable in --by-week")
+  command = each(every_command)
   with_forecast(thin, () => {
     for (heading, shown) in [
       ("Pacing", "Pacing"),
       ("PACING", "PACING"),
       ("\"pacing\n\"", `pacing\x0a`),
     ] {
-      sign_under(heading)
+      write_orders(["a,Acme,1,90,,,2027-W01..2027-W03,even"], ",{heading}")
       expect run_command(command)
         == refused("in/orders.csv: the heading \"{shown}\" has to be spelled exactly \"pacing\"")
     }
@@ -563,8 +546,9 @@ test "every command refuses a misspelled pacing heading, and gives it" with scen
 }
 
 test "even under an unknown heading paces nothing, and gets no warning" with scenarios {
+  heading = each("notes", "paceing")
   with_forecast(thin, () => {
-    sign_under(each("notes", "paceing"))
+    write_orders(["a,Acme,1,90,,,2027-W01..2027-W03,even"], ",{heading}")
     expect weekly("a") == "W01:90"
   })
 }
@@ -584,17 +568,17 @@ test "sellable --by-week lists each week that's asked for, and their total" with
 
 test "a week that's sold out shows 0, whether or not its orders are paced" with scenarios {
   with_forecast(thin, () => {
-    sign(["a,1,30,,2027-W01,", "b,1,100,,2027-W02,"])
+    write_orders(["a,Acme,1,30,,,2027-W01", "b,Acme,1,100,,,2027-W02"])
     expect by_week() == ["2027-W01,170", "2027-W02,0", "2027-W03,200", "total,370"]
 
-    sign(["p,1,150,,2027-W01..2027-W03,even"])
+    write_orders(["p,Acme,1,150,,,2027-W01..2027-W03,even"], ",pacing")
     expect by_week() == ["2027-W01,150", "2027-W02,0", "2027-W03,150", "total,300"]
   })
 }
 
 test "a week's row counts the room that orders can make in other countries" with scenarios {
   with_forecast([flat[0], flat[1], "GB,2027-W01,100", "GB,2027-W02,100"], () => {
-    sign(["a,1,150,,2027-W01,"])
+    write_orders(["a,Acme,1,150,,,2027-W01"])
     expect by_week("--country GB") == ["2027-W01,50", "2027-W02,100", "total,150"]
   })
 }
@@ -611,20 +595,20 @@ test "the weeks that are listed are those with a forecast for anyone" with scena
 
 test "the total is less than the sum of weeks that share catch-up plays" with scenarios {
   with_forecast(thin, () => {
-    sign(["p,1,300,,2027-W01..2027-W03,even+50%"])
+    write_orders(["p,Acme,1,300,,,2027-W01..2027-W03,even+50%"], ",pacing")
     expect by_week() == ["2027-W01,90", "2027-W02,0", "2027-W03,90", "total,140"]
   })
 }
 
 test "the total can be signed, though the sum of weeks that compete can't" with scenarios {
   with_forecast(flat, () => {
-    sign(["b,1,230,,,"])
+    write_orders(["b,Acme,1,230,,,"])
     expect by_week() == ["2027-W01,70", "2027-W02,70", "2027-W03,70", "total,70"]
 
-    sign(["b,1,230,,,", "quoted,2,70,,,"])
+    write_orders(["b,Acme,1,230,,,", "quoted,Acme,2,70,,,"])
     expect report("shortfalls").is_empty()
 
-    sign(["b,1,230,,,", "summed,2,210,,,"])
+    write_orders(["b,Acme,1,230,,,", "summed,Acme,2,210,,,"])
     expect report("shortfalls") == ["summed,Acme,210,70,140"]
   })
 }
@@ -648,9 +632,16 @@ test "sellable --by-week can't be even" with scenarios {
   })
 }
 
-const every_command: List<Text> = ["plan in", "shortfalls in", "pacing in", "sellable in"]
+const every_command: List<Text> = [
+  "plan in",
+  "shortfalls in",
+  "pacing in",
+  "sellable in",
+  "sellable in --by-week",
+  "sellable in --even --weeks 2027-W01..2027-W03",
+]
 
-// The heading goes on with `more`.
+// Replaces the orders. Their heading goes on with `more`.
 fn write_orders(rows: [Str], more: Str = "", line_end: Str = "\n") {
   heading = "order,advertiser,priority,plays,shows,countries,weeks{more}"
   write_file("in/orders.csv", heading + line_end + rows.map(row => row + line_end).join(""))
@@ -675,7 +666,7 @@ test "ditto marks for two orders' advertiser are refused" with scenarios {
   })
 }
 
-test "so are ditto marks in a column of notes" with scenarios {
+test "ditto marks in a column of notes are refused" with scenarios {
   rows = ["a,Acme,1,100,,,,hi", `b,Acme,1,100,,,,"`, `c,Acme,1,100,,,,"`]
   with_forecast(thin, () => {
     write_orders(rows, ",notes", each("\n", "\r\n"))
@@ -685,7 +676,7 @@ test "so are ditto marks in a column of notes" with scenarios {
   })
 }
 
-test "so are ditto marks in the forecast" with scenarios {
+test "ditto marks in the forecast are refused" with scenarios {
   with_forecast([thin[0], `",2027-W02,40`, `",2027-W03,200`], () => {
     for command in every_command {
       expect run_command(command) == refused_for_dittos("forecast.csv", 3)
@@ -693,7 +684,7 @@ test "so are ditto marks in the forecast" with scenarios {
   })
 }
 
-test "other cells may have commas and line breaks" with scenarios {
+test "a cell may have commas and line breaks, if it isn't between dittos" with scenarios {
   rows = ["a,\"Acme,\nInc.\",1,100,,,,\"Call Monday,\nor Tuesday\"", `b,"Bolt,",1,100,,,,`]
   with_forecast(thin, () => {
     write_orders(rows, ",notes")

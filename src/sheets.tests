@@ -9,6 +9,13 @@ test "columns are found by name, in a file as a spreadsheet saves it" {
     == [Downloads { slice: slice_of("News", "GB", 3), episode: "14", count: 900 }]
 }
 
+test "the orders' columns may come in any order" {
+  text = "advertiser,shows,order,priority,plays,countries,weeks,pacing\nAcme,News,a,2,50,GB,,even\n"
+  target = Target { shows: ["News"], countries: ["GB"] }
+  expect read_orders(text)
+    == [Order { id: "a", advertiser: "Acme", priority: 2, plays: 50, target, pacing: Pacing {} }]
+}
+
 test "an order's empty cells allow anyone, and the others are lists" {
   text = order_header + "a,Acme,2,50,, ,\nb,,1,9,News; Sport;,GB,2027-W02..2027-W04\n"
   target = Target { shows: ["News", "Sport"], countries: ["GB"], weeks: weeks_from(2, 4) }
@@ -46,7 +53,7 @@ test "a show that no order could name is refused" {
   }
 }
 
-test "so is a forecast for such a show or country" {
+test "a forecast for a show or a country that no order could name is refused" {
   header = "show,episode,country,week,downloads\n"
   expect read_downloads(header + "A;B,1,GB,2027-W02,5") fails csv.RecordError { column: "show", .. }
   expect read_downloads(header + "A,1,GB;IE,2027-W02,5") fails csv.RecordError {
