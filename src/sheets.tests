@@ -2,6 +2,75 @@ import ./commitments/samples { slice_of, weeks_from }
 
 const order_header = "order,advertiser,priority,plays,shows,countries,weeks\n"
 
+type File = episodes | forecast | orders
+
+// How many rows are read from the text as that file, as in "2 rows", or why it's refused.
+fn reading(file: File, text: Str) -> Text {
+  count = match file {
+    :episodes => read_episodes(text).size
+    :forecast => read_downloads(text).size
+    :orders => read_orders(text).size
+  } catch e {
+    return "{e}"
+  }
+
+  "{count} rows"
+}
+
+// Any of the three files can be read from these columns, and each ignores some of them.
+const all_columns: List<(Text, Text)> = [
+  ("first", "x"),
+  ("show", "S"),
+  ("episode", "1"),
+  ("breaks", "1"),
+  ("country", "US"),
+  ("week", "2027-W01"),
+  ("downloads", "9"),
+  ("order", "a"),
+  ("advertiser", "Acme"),
+  ("priority", "1"),
+  ("plays", "9"),
+  ("shows", ""),
+  ("countries", "US"),
+  ("weeks", ""),
+  ("last", "x"),
+]
+
+// A sheet's cells as they're typed, quotes and all. Row 0 has the headings.
+type Sheet { rows: List<List<Text>> }
+
+// It has `all_columns`, and this many good rows.
+fn Sheet.new(row_count: Size = 0) -> Sheet {
+  headings = all_columns.map(column => column.0)
+  Sheet { rows: [headings] + List.filled(row_count, all_columns.map(column => column.1)) }
+}
+
+// The new row is a good one, but for these cells, which are given by heading and put in quotes.
+fn Sheet.with_row(take self, cells: [(Text, Text)]) -> Sheet {
+  @rows.push(all_columns.map(((heading, good)) => {
+    if cells.first_where(cell => cell.0 == heading) is some(cell) { quoted(cell.1) } else { good }
+  }))
+
+  self
+}
+
+// Each new column has `cell` in every row.
+fn Sheet.with_columns(take self, headings: [Text], cell: Str) -> Sheet {
+  for at, edit row in @rows {
+    for heading in headings {
+      row.push(if at == 0 { copy heading } else { copy cell })
+    }
+  }
+
+  self
+}
+
+fn Sheet.text(self, line_end: Str = "\n") -> Text {
+  @rows.map(cells => cells.join(",") + line_end).join("")
+}
+
+fn quoted(cell: Str) -> Text { "\"{cell}\"" }
+
 test "columns are found by name, in a file as a spreadsheet saves it" {
   expect read_episodes("\u{feff}breaks,note,show,episode\r\n2,new,\"News, Daily\", 14 \r\n")
     == [Episode { show: "News, Daily", name: "14", breaks: 2 }]
@@ -25,18 +94,14 @@ test "an order's empty cells allow anyone, and the others are lists" {
   ]
 }
 
-fn refusal(orders: Str) -> Text {
-  _ = read_orders(orders) catch e { return "{e}" }
-  "accepted"
-}
-
 test "a bad cell is refused by its line and column" {
-  expect refusal(order_header + "a,Acme,1,2.5,,,") == "plays: must be a whole number, on line 2"
-  expect refusal(order_header + "a,Acme,1,-2,,,") == "plays: must be at least 0, on line 2"
-  expect refusal(order_header + ",Acme,1,2,,,") == "order: can't be blank, on line 2"
-  expect refusal(order_header + "a,Acme,1,2,;,,")
+  expect reading(:orders, order_header + "a,Acme,1,2.5,,,")
+    == "plays: must be a whole number, on line 2"
+  expect reading(:orders, order_header + "a,Acme,1,-2,,,") == "plays: must be at least 0, on line 2"
+  expect reading(:orders, order_header + ",Acme,1,2,,,") == "order: can't be blank, on line 2"
+  expect reading(:orders, order_header + "a,Acme,1,2,;,,")
     == "shows: must have a name or be empty, on line 2"
-  expect refusal(order_header + "a,Acme,1,2,,,soon")
+  expect reading(:orders, order_header + "a,Acme,1,2,,,soon")
     == "weeks: must be an ISO week or a rising range, such as 2027-W03..2027-W06, on line 2"
 }
 
@@ -65,11 +130,11 @@ test "a forecast for a show or a country that no order could name is refused" {
 // These cells may be empty, so one that went missing could pass for "anyone".
 test "a target isn't widened by a missing column or cell, or by a column that's there twice" {
   column = each("shows", "countries", "weeks")
-  expect refusal(order_header.replace(column, "note") + "a,Acme,1,2,News,GB,2027-W02")
+  expect reading(:orders, order_header.replace(column, "note") + "a,Acme,1,2,News,GB,2027-W02")
     == "{column}: there's no column with this name (no field matches 'note'), on line 1"
-  expect refusal("{order_header.trim()},{column}\na,Acme,1,2,News,GB,2027-W02,")
+  expect reading(:orders, "{order_header.trim()},{column}\na,Acme,1,2,News,GB,2027-W02,")
     == "two columns have the heading \"{column}\", on line 1"
-  expect refusal(order_header + each("a,Acme,1,2,News", "a,Acme,1,2,News,US,,GB"))
+  expect reading(:orders, order_header + each("a,Acme,1,2,News", "a,Acme,1,2,News,US,,GB"))
     == "a row has a different number of cells than the header, on line 2"
 }
 
@@ -85,17 +150,6 @@ test "downloads and breaks have to be whole, and not negative" {
   ) fails csv.RecordError { column: "downloads", .. }
 }
 
-// The text of a file with one row, whose cell in `column` has these spaces around each name.
-fn padded(header: Str, row: [Str], column: Str, before: Str, after: Str) -> Text {
-  columns = header.trim().split(',').list()
-  cells = List.filled_by(row.size, at => {
-    row[at].split(';')
-      .map(name => if columns[at] == column { before + name + after } else { copy name })
-  })
-
-  header + cells.map(cell => "\"{cell.join(";")}\"").join(",")
-}
-
 test "no kind of space around a name changes what's read, in any column" {
   wide = [" ", "\t", "\n", "\r\n", "\u{85}", "\u{a0}", "\u{2009}", "\u{202f}", " \u{3000}\n"]
   zero_width = ["\u{200b}", "\u{2060}", " \u{feff} "]
@@ -103,17 +157,34 @@ test "no kind of space around a name changes what's read, in any column" {
   (before, after) = each((space, ""), ("", space))
   column = each("show", "episode", "country", "order", "advertiser", "shows", "countries")
 
-  episode = padded("show,episode,breaks\n", ["Big News", "No 1", "2"], column, before, after)
-  expect read_episodes(episode) == [Episode { show: "Big News", name: "No 1", breaks: 2 }]
+  plain: List<(Text, Text)> = [
+    ("show", "Big News"),
+    ("episode", "No 1"),
+    ("breaks", "2"),
+    ("country", "GB"),
+    ("week", "2027-W01"),
+    ("downloads", "9"),
+    ("order", "a"),
+    ("advertiser", "A"),
+    ("priority", "1"),
+    ("plays", "9"),
+    ("shows", "Big News"),
+    ("countries", "GB;US"),
+    ("weeks", ""),
+  ]
 
-  header = "show,episode,country,week,downloads\n"
-  row = padded(header, ["Big News", "No 1", "GB", "2027-W01", "9"], column, before, after)
-  expect read_downloads(row)
+  cells = plain.map(((heading, cell)) => {
+    padded = cell.split(';').map(name => before + name + after).join(";")
+    (heading, if heading == column { padded } else { cell })
+  })
+
+  text = Sheet().with_row(cells).text()
+  expect read_episodes(text) == [Episode { show: "Big News", name: "No 1", breaks: 2 }]
+  expect read_downloads(text)
     == [Downloads { slice: slice_of("Big News", "GB"), episode: "No 1", count: 9 }]
 
-  order = padded(order_header, ["a", "A", "1", "9", "Big News", "GB;US", ""], column, before, after)
   target = Target { shows: ["Big News"], countries: ["GB", "US"] }
-  expect read_orders(order) == [Order { id: "a", advertiser: "A", priority: 1, plays: 9, target }]
+  expect read_orders(text) == [Order { id: "a", advertiser: "A", priority: 1, plays: 9, target }]
 }
 
 // The spellings in each list are alike, and no others are.
@@ -137,36 +208,23 @@ fn are_misspelled(one: Str, other: Str) -> Bool {
   one != other and families.any(family => family.has(one) and family.has(other))
 }
 
-// A sheet that will do for both episodes.csv and forecast.csv.
-const both_headers = "show,episode,country,week,downloads,breaks,note\n"
-
-fn row_for_both(show: Str, episode: Str, country: Str, note: Str = "") -> Text {
-  "\"{show}\",\"{episode}\",\"{country}\",2027-W01,1,1,\"{note}\"\n"
-}
-
-fn episodes_verdict(text: Str) -> Text {
-  _ = read_episodes(text) catch e { return "{e}" }
-  "accepted"
-}
-
-fn downloads_verdict(text: Str) -> Text {
-  _ = read_downloads(text) catch e { return "{e}" }
-  "accepted"
-}
-
 test "two names in a column are refused exactly if they're alike" {
   spellings = families.flat_map(family => copy family)
   (one, other) = (each(spellings), each(spellings))
   is_fine = not are_misspelled(one, other)
-  shows = both_headers + row_for_both(one, "1", "GB") + row_for_both(other, "2", "IE")
-  episodes = both_headers + row_for_both("A", one, "GB") + row_for_both("A", other, "IE")
-  countries = both_headers + row_for_both("A", "1", one) + row_for_both("B", "2", other)
-  for text in [shows, episodes] {
-    expect (episodes_verdict(text) == "accepted") == is_fine
-    expect (downloads_verdict(text) == "accepted") == is_fine
+  shows = Sheet()
+    .with_row([("show", one)])
+    .with_row([("show", other), ("episode", "2"), ("country", "IE")])
+  episodes = Sheet().with_row([("episode", one)]).with_row([("episode", other), ("country", "IE")])
+  countries = Sheet()
+    .with_row([("country", one)])
+    .with_row([("show", "B"), ("episode", "2"), ("country", other)])
+  for sheet in [shows, episodes] {
+    expect (reading(:episodes, sheet.text()) == "2 rows") == is_fine
+    expect (reading(:forecast, sheet.text()) == "2 rows") == is_fine
   }
 
-  expect (downloads_verdict(countries) == "accepted") == is_fine
+  expect (reading(:forecast, countries.text()) == "2 rows") == is_fine
 }
 
 // With so few names, they often repeat, within a column and across them.
@@ -199,13 +257,20 @@ fn complaints(kind: Str, names: [(Text, Int)], of: Str = "") -> List<Text> {
 }
 
 test "a sheet is refused exactly if it has alike names, at their first lines" (drawn: [DrawnRow]) {
-  var text: Text = both_headers, placed = List<(DrawnRow, Int)>()
+  var sheet = Sheet(), placed = List<(DrawnRow, Int)>()
   for row in drawn {
-    if row.filler is :blank_line { text.add("\n") }
-    if row.filler is :blank_row { text.add(",,,,,,\r\n") }
-    placed.push((row, text.count("\n") + 1))
-    note = if row.filler is :long_note { "two\nlines" } else { "" }
-    text.add(row_for_both(row.show.spelling, row.episode.spelling, row.country.spelling, note))
+    if row.filler is :blank_line { sheet.rows.push([]) }
+    if row.filler is :blank_row {
+      sheet.rows.push(List.filled(all_columns.size - 1, "") + ["\r"])
+    }
+
+    placed.push((row, sheet.text().count("\n") + 1))
+    sheet = sheet.with_row([
+      ("show", row.show.spelling),
+      ("episode", row.episode.spelling),
+      ("country", row.country.spelling),
+      ("last", if row.filler is :long_note { "two\nlines" } else { "" }),
+    ])
 
     var faults = complaints("show", placed.map(((it, line)) => (copy it.show.spelling, line)))
     for show in Drawn.all {
@@ -214,14 +279,14 @@ test "a sheet is refused exactly if it has alike names, at their first lines" (d
       faults += complaints("episode", episodes, " of \"{show.spelling}\"")
     }
 
-    expect is_right(episodes_verdict(text), faults)
+    expect is_right(reading(:episodes, sheet.text()), placed.size, faults)
     faults += complaints("country", placed.map(((it, line)) => (copy it.country.spelling, line)))
-    expect is_right(downloads_verdict(text), faults)
+    expect is_right(reading(:forecast, sheet.text()), placed.size, faults)
   }
 }
 
-fn is_right(verdict: Str, faults: [Text]) -> Bool {
-  if faults.is_empty() { verdict == "accepted" } else { faults.has(verdict) }
+fn is_right(verdict: Str, row_count: Size, faults: [Text]) -> Bool {
+  if faults.is_empty() { verdict == "{row_count} rows" } else { faults.has(verdict) }
 }
 
 test "orders may have alike ids, advertisers and targets" {
@@ -229,37 +294,31 @@ test "orders may have alike ids, advertisers and targets" {
   expect orders.map(order => "{order.id} {order.advertiser}") == ["a Acme", "A ACME"]
 }
 
-// A sheet of one order, with more columns that each say `even`.
-fn with_headings(headings: [Str]) -> Text {
-  added = headings.map(heading => ",\"{heading}\"").join("")
-  "{order_header.trim()}{added}\na,Acme,1,2,,,2027-W01{",even".repeat(headings.size)}\n"
-}
-
 test "a heading that's the same as pacing or alike to it is refused, even beside the real one" {
   heading =
     each("Pacing", " PACING", "pacing\u{a0}", "\npacing", "\u{feff}pacing", "pa\u{200b}cing")
+  (typed, real) = (quoted(heading), quoted("pacing"))
+  added: List<List<Text>> = [[typed], [real, typed], [typed, real], [typed, typed]]
   text = each(
-    with_headings([heading]),
-    with_headings(["pacing", heading]),
-    with_headings([heading, "pacing"]),
-    with_headings([heading, heading]),
-    "\u{feff}\n\"{heading}\",{order_header}",
+    added.map(headings => Sheet(1).with_columns(headings, "even").text())
+      + ["\u{feff}\n{typed},{order_header}"]
   )
 
-  expect refusal(text) == "the heading \"{heading}\" has to be spelled exactly \"pacing\""
+  expect reading(:orders, text) == "the heading \"{heading}\" has to be spelled exactly \"pacing\""
 }
 
 test "pacing may have spaces and tabs around it, or a byte-order mark before it" {
-  expect read_orders(with_headings([each("pacing", " pacing\t")]))[0].pacing == Pacing {}
+  heading = each("pacing", " pacing\t")
+  expect read_orders(Sheet(1).with_columns([quoted(heading)], "even").text())[0].pacing == Pacing {}
   expect read_orders("\u{feff}pacing,{order_header}even,a,Acme,1,2,,,2027-W01")[0].pacing
     == Pacing {}
 }
 
 test "other unknown headings are ignored, and so is Pacing in the other files" {
   heading = each("notes", "", "pace", "pac ing", "pacing notes", "pac\u{ed}ng", "Weeks")
-  expect read_orders(with_headings([heading]))[0].pacing is none
-  expect episodes_verdict("show,episode,breaks,Pacing\nA,1,2,even") == "accepted"
-  expect downloads_verdict("show,episode,country,week,downloads,Pacing\n") == "accepted"
+  expect read_orders(Sheet(1).with_columns([quoted(heading)], "even").text())[0].pacing is none
+  expect reading(:episodes, "show,episode,breaks,Pacing\nA,1,2,even") == "1 rows"
+  expect reading(:forecast, "show,episode,country,week,downloads,Pacing\n") == "0 rows"
 }
 
 test "no space around its heading leaves an order silently unpaced" {
@@ -267,7 +326,7 @@ test "no space around its heading leaves an order silently unpaced" {
     space = Char.of(u32(code)) else continue
     if not space.is_space() and space is not '\u{200b}' | '\u{2060}' | '\u{feff}' { continue }
     for heading in ["{space}pacing", "pacing{space}"] {
-      text = with_headings([heading])
+      text = Sheet(1).with_columns([quoted(heading)], "even").text()
       if space is ' ' | '\t' {
         expect read_orders(text)[0].pacing == Pacing {}
       } else {
@@ -275,45 +334,6 @@ test "no space around its heading leaves an order silently unpaced" {
       }
     }
   }
-}
-
-// Any of the three files can be read from these columns, and each ignores some of them.
-const all_columns: List<(Text, Text)> = [
-  ("first", "x"),
-  ("show", "S"),
-  ("episode", "1"),
-  ("breaks", "1"),
-  ("country", "US"),
-  ("week", "2027-W01"),
-  ("downloads", "9"),
-  ("order", "a"),
-  ("advertiser", "Acme"),
-  ("priority", "1"),
-  ("plays", "9"),
-  ("shows", ""),
-  ("countries", "US"),
-  ("weeks", ""),
-  ("last", "x"),
-]
-
-// A heading and some good rows, with the cells that `typed` gives by row and column.
-fn sheet_with(row_count: Size, line_end: Str, typed: fn(Int, Int) -> Text?) -> Text {
-  rows = List.filled_by(row_count + 1, row => {
-    List.filled_by(all_columns.size, column => {
-      typed(row, column) else if row == 0 { all_columns[column].0 } else { all_columns[column].1 }
-    })
-  })
-
-  rows.map(cells => cells.join(",") + line_end).join("")
-}
-
-// For each of the three files, how many rows are read from the text, or why it's refused.
-fn readings(text: Str) -> [Text; 3] {
-  [
-    "{read_episodes(text).size} rows" catch e { "{e}" },
-    "{read_downloads(text).size} rows" catch e { "{e}" },
-    "{read_orders(text).size} rows" catch e { "{e}" },
-  ]
 }
 
 test "wherever two ditto marks are typed, the file is refused or all of its rows are read" {
@@ -324,11 +344,16 @@ test "wherever two ditto marks are typed, the file is refused or all of its rows
       // last row, it makes a heading that has a line break at each end, which is allowed.
       if second == all_columns.size - 1 and first == 3 * all_columns.size { continue }
 
-      text = sheet_with(3, line_end, (row, column) => {
-        if [first, second].has(row * all_columns.size + column) { copy ditto } else { none }
-      })
+      var sheet = Sheet(3)
+      for at in [first, second] {
+        sheet.rows[at / all_columns.size][at % all_columns.size] = ditto
+      }
 
-      expect readings(text).all(reading => reading == "3 rows" or not reading.ends_with(" rows"))
+      text = sheet.text(line_end)
+      for file in File.all {
+        verdict = reading(file, text)
+        expect verdict == "3 rows" or not verdict.ends_with(" rows")
+      }
     }
   }
 }
@@ -348,19 +373,19 @@ test "a cell is taken for dittos exactly if it has a line break, and a comma at 
   at: u8,
 ) {
   (row, column) = (at % 3, at / 3 % 15)
-  cell = "\"{pieces.map(piece => copy piece.spelling).join("")}\""
+  var sheet = Sheet(2)
 
   // The first heading puts every later row one line further down.
-  text = sheet_with(2, "\n", (r, c) => {
-    if r == row and c == column { copy cell } else if r + c == 0 { "\"two\nlines\"" } else { none }
-  })
+  sheet.rows[0][0] = quoted("two\nlines")
+  sheet.rows[row][column] = quoted(pieces.map(piece => copy piece.spelling).join(""))
 
   seen = pieces.filter(piece => piece is not :space | :tab)
   is_ditto =
     seen.any(piece => piece is :lf | :crlf) and (seen.first() == :comma or seen.last() == :comma)
-  for reading in readings(text) {
-    expect reading.contains("ditto marks") == is_ditto
-    expect not is_ditto or reading.ends_with("on line {if row == 0 { 1 } else { row + 2 }}")
+  for file in File.all {
+    verdict = reading(file, sheet.text())
+    expect verdict.contains("ditto marks") == is_ditto
+    expect not is_ditto or verdict.ends_with("on line {if row == 0 { 1 } else { row + 2 }}")
   }
 }
 
@@ -382,29 +407,31 @@ test "more columns are refused exactly if one that's used is there twice" (
   has_rows: Bool,
 ) {
   row_count = if has_rows { 2 } else { 0 }
-  lines = sheet_with(row_count, "\n", (_, _) => none).lines().map(line => copy line)
-  text = [lines[0] + added.map(heading => ",{heading.spelling}").join("")]
-    + lines[1..].map(line => line + ",".repeat(added.size))
+  sheet = Sheet(row_count).with_columns(added.map(heading => copy heading.spelling), "")
+
+  // The last row has no line break after it.
+  text = sheet.text().trim_suffix("\n")
 
   headings = all_columns.map(column => column.0) + added.map(each => copy each.spelling.trim())
   used: List<List<Text>> = [["show", "breaks"], ["show", "week"], ["plays", "pacing"]]
-  for file, reading in readings(text.join("\n")) {
-    twice = used[file].filter(name => headings.count(heading => heading == name) > 1)
+  for at, file in File.all {
+    verdict = reading(file, text)
+    twice = used[at].filter(name => headings.count(heading => heading == name) > 1)
     expect if twice.is_empty() {
-      reading == "{row_count} rows"
+      verdict == "{row_count} rows"
     } else {
-      twice.any(name => reading == "two columns have the heading \"{name}\", on line 1")
+      twice.any(name => verdict == "two columns have the heading \"{name}\", on line 1")
     }
   }
 }
 
 test "repeated unknown headings change no other refusal, and put no limit on a row" {
   heading = "show,note,episode,note,breaks\n"
-  expect episodes_verdict(heading + "A,,1,,2\n\n,,,,\na,,2,,2")
+  expect reading(:episodes, heading + "A,,1,,2\n\n,,,,\na,,2,,2")
     == `the show "A" on line 2 is also spelled "a" on line 5`
-  expect episodes_verdict(heading + " , ,,,") == episodes_verdict("show,episode,breaks\n , ,")
-  expect episodes_verdict(heading + "A,,1,,x") == "breaks: must be a whole number, on line 2"
-  expect episodes_verdict(heading + "A,,1,2")
+  expect reading(:episodes, heading + " , ,,,") == reading(:episodes, "show,episode,breaks\n , ,")
+  expect reading(:episodes, heading + "A,,1,,x") == "breaks: must be a whole number, on line 2"
+  expect reading(:episodes, heading + "A,,1,2")
     == "a row has a different number of cells than the header, on line 2"
-  expect episodes_verdict(heading + "A,,1,{"x".repeat(2 << 20)},2") == "accepted"
+  expect reading(:episodes, heading + "A,,1,{"x".repeat(2 << 20)},2") == "1 rows"
 }
