@@ -5,6 +5,19 @@ const episodes: Str = embed "../example/episodes.csv"
 const downloads: Str = embed "../example/forecast.csv"
 const orders: Str = embed "../example/orders.csv"
 
+// Rows of a forecast, as country, week and downloads. Each download is one play.
+const flat: List<Text> = ["US,2027-W01,100", "US,2027-W02,100", "US,2027-W03,100"]
+const thin: List<Text> = ["US,2027-W01,200", "US,2027-W02,40", "US,2027-W03,200"]
+
+const every_command: List<Text> = [
+  "plan in",
+  "shortfalls in",
+  "pacing in",
+  "sellable in",
+  "sellable in --by-week",
+  "sellable in --even --weeks 2027-W01..2027-W03",
+]
+
 fn with_example(scene: fn()) {
   scenarios.run(
     main,
@@ -18,9 +31,49 @@ fn with_example(scene: fn()) {
   )
 }
 
+fn with_forecast(rows: [Text], scene: fn()) {
+  with_example(() => {
+    write_file("in/episodes.csv", "show,episode,breaks\nS,1,1\n")
+    lines = rows.map(row => "S,1,{row}\n").join("")
+    write_file("in/forecast.csv", "show,episode,country,week,downloads\n{lines}")
+    write_orders([])
+    scene()
+  })
+}
+
+// Replaces the orders. Their heading goes on with `more`.
+fn write_orders(rows: [Str], more: Str = "", line_end: Str = "\n") {
+  heading = "order,advertiser,priority,plays,shows,countries,weeks{more}"
+  write_file("in/orders.csv", heading + line_end + rows.map(row => row + line_end).join(""))
+}
+
 fn refused(message: Str) -> CommandResult {
   CommandResult { exit_code: 2, stderr: "commitments: {message}\n" }
 }
+
+fn warned(stdout: Str, warnings: [Str]) -> CommandResult {
+  lines = warnings.map(what => "commitments: warning: there's no forecast for the {what}\n")
+  CommandResult { stdout, stderr: lines.join("") }
+}
+
+// The rows of a report that came with no warning.
+fn report(command: Str) -> List<Text> {
+  answer = run_command("{command} in")
+  expect answer.exit_code == 0 and answer.stderr == ""
+  answer.stdout.lines()[1..].map(line => copy line)
+}
+
+// An order's rows in the plan, as in "W01:100 W03:40".
+fn weekly(order: Str) -> Text {
+  report("plan")
+    .filter_map(row => {
+      cells = row.split(',').list()
+      if cells[3] == order { "{cells[0].last_bytes(3)}:{cells[4]}" } else { none }
+    })
+    .join(" ")
+}
+
+// ---- The plan and its shortfalls ----
 
 test "plan lists each order's plays in each slice" with scenarios {
   with_example(() => {
@@ -35,6 +88,26 @@ test "plan lists each order's plays in each slice" with scenarios {
       """
     expect run_command("plan in") == CommandResult { stdout: expected }
   })
+}
+
+test "a plan moves an order to its own spare plays before it moves a second" with scenarios {
+  with_forecast(
+    ["US,2027-W01,200", "US,2027-W02,100", "US,2027-W03,200", "US,2027-W04,100"],
+    () => {
+      write_orders([
+        "a,A,1,100,,,2027-W01..2027-W03",
+        "b,A,1,150,,,2027-W02..2027-W04",
+        "c,A,1,150,,,2027-W01",
+      ])
+      expect report("plan") == [
+        "2027-W01,S,US,a,50",
+        "2027-W01,S,US,c,150",
+        "2027-W02,S,US,b,100",
+        "2027-W03,S,US,a,50",
+        "2027-W03,S,US,b,50",
+      ]
+    },
+  )
 }
 
 test "shortfalls lists only the orders that are short" with scenarios {
@@ -59,309 +132,24 @@ test "shortfalls come by priority and then as listed, with no formula in them" w
   })
 }
 
-test "sellable counts any audience" with scenarios {
-  with_example(() => {
-    expect run_command("sellable in") == CommandResult { stdout: "15000\n" }
-    expect run_command("sellable in --country GB") == CommandResult { stdout: "0\n" }
-    expect run_command("sellable in --country GB --country US").stdout == "15000\n"
-    expect run_command("sellable in --show 'Cold Cases'").stdout == "10000\n"
-    expect run_command("sellable in --show 'Cold Cases' --weeks 2027-W03").stdout == "0\n"
+test "a priority may be 0 or negative, and the lowest number is served first" with scenarios {
+  with_forecast(thin, () => {
+    write_orders(["a,A,1,300,,,", "b,A,0,300,,,", "c,A,-1,300,,,"])
+    expect report("shortfalls") == ["b,A,300,140,160", "a,A,300,0,300"]
   })
 }
 
-test "sellable refuses a second --weeks" with scenarios {
-  with_example(() => {
-    expect run_command("sellable in --show 'Cold Cases' --weeks 2027-W02 --weeks 2027-W03")
-      == refused("--weeks was given twice (see --help)")
+test "a forecast with no rows plans nothing and sells nothing" with scenarios {
+  with_forecast([], () => {
+    write_orders(["a,A,1,100,,,"])
+    expect run_command("plan in") == CommandResult { stdout: "week,show,country,order,plays\n" }
+    expect report("shortfalls") == ["a,A,100,0,100"]
+    expect run_command("sellable in --by-week")
+      == CommandResult { stdout: "week,sellable\ntotal,0\n" }
   })
 }
 
-// If one option overrode another, the answer would depend on which came last.
-test "any two options give the same answer in either order" with scenarios {
-  options = [
-    "--show 'Cold Cases'",
-    "--show 'Morning Brief'",
-    "--country GB",
-    "--country US",
-    "--weeks 2027-W02",
-    "--weeks 2027-W04..2027-W05",
-  ]
-
-  at = each(1..options.size)
-  (one, other) = (options[at], options[each(0..at)])
-  with_example(() => {
-    expect run_command("sellable in {one} {other}") == run_command("sellable in {other} {one}")
-  })
-}
-
-test "bad input is explained, and nothing is printed" with scenarios {
-  with_example(() => {
-    expect run_command("plan x") == refused("x/episodes.csv: no such file or folder")
-    expect run_command("sellable in --weeks soon").exit_code == 2
-
-    write_file("in/orders.csv", orders + "tea,Again,1,1,,,\n")
-    expect run_command("plan in") == refused(`order "tea" is listed twice`)
-
-    write_file("in/forecast.csv", downloads + "Cold Cases,41,GB,2027-W02,1\n")
-    expect run_command("plan in")
-      == refused(`episode "41" of "Cold Cases" is forecast, but its breaks aren't listed`)
-
-    write_file("in/episodes.csv", episodes + "Cold Cases,41,1.5\n")
-    expect run_command("plan in")
-      == refused("in/episodes.csv: breaks: must be a whole number, on line 5")
-  })
-}
-
-test "a name that no forecast has gets one warning, and the answer still comes" with scenarios {
-  with_example(() => {
-    write_file("in/orders.csv", orders + "a,A,1,5,,UK,\nb,B,1,5,,UK,\n")
-    warnings = """
-      commitments: warning: there's no forecast for the country "UK"
-      commitments: warning: there's no forecast for the show "cold cases"
-
-      """
-    expect run_command("sellable in --show 'cold cases'")
-      == CommandResult { stdout: "0\n", stderr: warnings }
-  })
-}
-
-test "an order gets no plays under a name that differs in case" with scenarios {
-  with_example(() => {
-    write_orders(["a,A,1,5,cold cases;Morning Brief,gb;US,"])
-
-    expect run_command("plan in") == CommandResult {
-      stdout: "week,show,country,order,plays\n2027-W02,Morning Brief,US,a,5\n",
-      stderr: """
-        commitments: warning: there's no forecast for the show "cold cases"
-        commitments: warning: there's no forecast for the country "gb"
-
-        """,
-    }
-  })
-}
-
-test "a pasted no-break space doesn't sell the same listeners twice" with scenarios {
-  with_example(() => {
-    write_file("in/forecast.csv", downloads + "Cold Cases,40,US\u{a0},2027-W02,10000\n")
-    expect run_command("sellable in")
-      == refused(`episode "40" of "Cold Cases" is forecast twice for US in 2027-W02`)
-  })
-}
-
-test "an order gets a country whose cell ends in a line break in both files" with scenarios {
-  with_example(() => {
-    expected = run_command("shortfalls in")
-    write_file("in/forecast.csv", downloads.replace(",GB,", ",\"GB\n\","))
-    write_file("in/orders.csv", orders.replace(",GB,", ",\"GB\n\","))
-    expect run_command("shortfalls in") == expected
-  })
-}
-
-test "an option's name is read as a file's is" with scenarios {
-  with_example(() => {
-    expect run_command("sellable in --country ' US'") == CommandResult { stdout: "15000\n" }
-    expect run_command("sellable in --country 'US;GB'")
-      == refused("--country: can't contain a semicolon (see --help)")
-    expect run_command("sellable in --show ''") == refused("--show: can't be blank (see --help)")
-  })
-}
-
-// After ESC [8m, a terminal shows nothing that follows.
-test "an order can't hide the shortfalls from a terminal" with scenarios {
-  with_example(() => {
-    write_file("in/orders.csv", orders + "x,X,1,5,,UK\u{1b}[8m,\n")
-    expect run_command("shortfalls in")
-      == refused("in/orders.csv: countries: can't contain a control character, on line 6")
-
-    write_file("in/orders.csv", orders + "x,X\u{1b}[8m,1,5,,,2027-W09\n")
-    expect run_command("shortfalls in")
-      == refused("in/orders.csv: advertiser: can't contain a control character, on line 6")
-  })
-}
-
-test "a name can't add a line of its own to the warnings" with scenarios {
-  with_example(() => {
-    write_file("in/orders.csv", orders + "x,X,1,5,,\"UK\ncommitments: all is well\",\n")
-    expect run_command("plan in").stderr.lines() == [
-      `commitments: warning: there's no forecast for the country "UK\x0acommitments: all is well"`,
-    ]
-  })
-}
-
-test "no control character in any name reaches the terminal" with scenarios {
-  control = each("\u{0}", "\u{8}", "\u{c}", "\r", "\u{1b}[8m", "\u{7f}", "\u{9b}8m")
-  name = each("Cold Cases", "40", "GB", "US;GB", "rail", "Northern Rail Pass")
-  (cell, spoiled) = ("{name},", "\"{name}{control}x\",")
-  with_example(() => {
-    write_file("in/episodes.csv", episodes.replace(cell, spoiled))
-    write_file("in/forecast.csv", downloads.replace(cell, spoiled))
-    write_file("in/orders.csv", orders.replace(cell, spoiled))
-    for command in every_command {
-      ran = run_command(command)
-      expect not (ran.stdout + ran.stderr).replace("\n", "").has_controls()
-    }
-  })
-}
-
-test "every command refuses a row that's repeated in another case" with scenarios {
-  with_example(() => {
-    write_file("in/forecast.csv", downloads + "Morning Brief,211,us,2027-W02,20000\n")
-    expect run_command(each(every_command))
-      == refused(`in/forecast.csv: the country "US" on line 2 is also spelled "us" on line 9`)
-  })
-}
-
-test "a country that's spelled two ways is refused though no row is repeated" with scenarios {
-  with_example(() => {
-    write_file("in/forecast.csv", downloads + "Cold Cases,40,gb,2027-W03,4000\n")
-    expect run_command("shortfalls in")
-      == refused(`in/forecast.csv: the country "GB" on line 3 is also spelled "gb" on line 9`)
-
-    write_file("in/forecast.csv", downloads + "Cold Cases,40,GB,2027-W03,4000\n")
-    expect run_command("shortfalls in")
-      == CommandResult { stdout: "order,advertiser,ordered,planned,missing\n" }
-  })
-}
-
-// Gives the example more episodes, as (show, episode), each with these breaks and US downloads.
-fn add_episodes(added: [(Str, Str)], breaks: Int, count: Int) {
-  listed = added.map(((show, episode)) => "{show},{episode},{breaks}\n")
-  forecast = added.map(((show, episode)) => "{show},{episode},US,2027-W02,{count}\n")
-  write_file("in/episodes.csv", episodes + listed.join(""))
-  write_file("in/forecast.csv", downloads + forecast.join(""))
-}
-
-test "an accent counts, but how it's encoded doesn't" with scenarios {
-  with_example(() => {
-    add_episodes([("Caf\u{e9}", "1"), ("Cafe\u{301}", "1")], breaks: 2, count: 500)
-    expect run_command("sellable in") == refused(
-      "in/episodes.csv: the show \"Caf\u{e9}\" on line 5 is also spelled \"Cafe\u{301}\" on line 6"
-    )
-
-    add_episodes([("Caf\u{e9}", "1"), ("Cafe", "1")], breaks: 2, count: 500)
-    expect run_command("sellable in") == CommandResult { stdout: "17000\n" }
-  })
-}
-
-test "another gap between its words doesn't make another show" with scenarios {
-  show = each("Cold\u{a0}Cases", "Cold  Cases")
-  with_example(() => {
-    add_episodes([(show, "40")], breaks: 3, count: 10_000)
-    expect run_command("sellable in") == refused(
-      "in/episodes.csv: the show \"Cold Cases\" on line 4 is also spelled \"{show}\" on line 5"
-    )
-  })
-}
-
-test "a zero-width space inside its name doesn't make another country" with scenarios {
-  with_example(() => {
-    write_file("in/forecast.csv", downloads + "Cold Cases,40,U\u{200b}S,2027-W02,10000\n")
-    expect run_command("sellable in") == refused(
-      "in/forecast.csv: the country \"US\" on line 2 is also spelled \"U\u{200b}S\" on line 9"
-    )
-  })
-}
-
-test "episodes may have alike names only if their shows differ" with scenarios {
-  with_example(() => {
-    add_episodes([("Cold Cases", "Pilot"), ("Cold Cases", "pilot")], breaks: 1, count: 500)
-    expect run_command("sellable in") == refused(
-      `in/episodes.csv: the episode "Pilot" of "Cold Cases" on line 5`
-        + ` is also spelled "pilot" on line 6`
-    )
-
-    add_episodes([("Cold Cases", "Pilot"), ("Morning Brief", "pilot")], breaks: 1, count: 500)
-    expect run_command("sellable in") == CommandResult { stdout: "16000\n" }
-  })
-}
-
-fn warned(stdout: Str, warnings: [Str]) -> CommandResult {
-  lines = warnings.map(what => "commitments: warning: there's no forecast for the {what}\n")
-  CommandResult { stdout, stderr: lines.join("") }
-}
-
-test "a mistyped year gets a warning, after the target's names" with scenarios {
-  with_example(() => {
-    expect run_command("sellable in --weeks 2072-W02 --country us")
-      == warned("0\n", [`country "us"`, "week 2072-W02"])
-  })
-}
-
-test "weeks get no warning if any is forecast, for any show" with scenarios {
-  with_example(() => {
-    expect run_command("sellable in --weeks 2027-W01..2027-W04")
-      == CommandResult { stdout: "15000\n" }
-    expect run_command("sellable in --show 'Cold Cases' --weeks 2027-W03")
-      == CommandResult { stdout: "0\n" }
-  })
-}
-
-test "orders for the same weeks with no forecast get one warning" with scenarios {
-  added = """
-    a,Acme,4,100,,,2027-W09..2027-W10
-    b,Acme,4,200,,,2027-W09..2027-W10
-    c,Acme,4,300,,,2027-W03..2027-W10
-    """
-  expected = """
-    order,advertiser,ordered,planned,missing
-    rail,Northern Rail Pass,8000,3000,5000
-    a,Acme,100,0,100
-    b,Acme,200,0,200
-
-    """
-  with_example(() => {
-    write_file("in/orders.csv", orders + added)
-    expect run_command("shortfalls in") == warned(expected, ["weeks 2027-W09..2027-W10"])
-  })
-}
-
-test "a row of no downloads is a forecast, but a gap between rows isn't" with scenarios {
-  with_example(() => {
-    write_file("in/forecast.csv", downloads + "Cold Cases,40,US,2027-W06,0\n")
-    expect run_command("sellable in --weeks 2027-W06") == CommandResult { stdout: "0\n" }
-    expect run_command("sellable in --weeks 2027-W04..2027-W05")
-      == warned("0\n", ["weeks 2027-W04..2027-W05"])
-  })
-}
-
-test "a week is reported with the first target that gives it, in either form" with scenarios {
-  with_example(() => {
-    write_file("in/orders.csv", orders + "a,A,9,5,X,UK,2027-W09..2027-W09\nb,B,1,5,Y,,2027-W9\n")
-    expect run_command("sellable in --weeks 2027-W09")
-      == warned("0\n", [`show "X"`, `country "UK"`, "week 2027-W09", `show "Y"`])
-  })
-}
-
-// Rows of a forecast, as country, week and downloads. Each download is one play.
-const flat: List<Text> = ["US,2027-W01,100", "US,2027-W02,100", "US,2027-W03,100"]
-const thin: List<Text> = ["US,2027-W01,200", "US,2027-W02,40", "US,2027-W03,200"]
-
-fn with_forecast(rows: [Text], scene: fn()) {
-  with_example(() => {
-    write_file("in/episodes.csv", "show,episode,breaks\nS,1,1\n")
-    lines = rows.map(row => "S,1,{row}\n").join("")
-    write_file("in/forecast.csv", "show,episode,country,week,downloads\n{lines}")
-    write_orders([])
-    scene()
-  })
-}
-
-// The rows of a report that came with no warning.
-fn report(command: Str) -> List<Text> {
-  answer = run_command("{command} in")
-  expect answer.exit_code == 0 and answer.stderr == ""
-  answer.stdout.lines()[1..].map(line => copy line)
-}
-
-// An order's rows in the plan, as in "W01:100 W03:40".
-fn weekly(order: Str) -> Text {
-  report("plan")
-    .filter_map(row => {
-      cells = row.split(',').list()
-      if cells[3] == order { "{cells[0].last_bytes(3)}:{cells[4]}" } else { none }
-    })
-    .join(" ")
-}
+// ---- Pacing ----
 
 test "a paced order is spread over its weeks, across a long year's end" with scenarios {
   with_forecast(["US,2026-W52,100", "US,2026-W53,100", "US,2027-W01,100"], () => {
@@ -501,6 +289,64 @@ test "every command refuses bad pacing, and a flight of no weeks or too many" wi
   })
 }
 
+// ---- What's sellable ----
+
+test "sellable counts any audience" with scenarios {
+  with_example(() => {
+    expect run_command("sellable in") == CommandResult { stdout: "15000\n" }
+    expect run_command("sellable in --country GB") == CommandResult { stdout: "0\n" }
+    expect run_command("sellable in --country GB --country US").stdout == "15000\n"
+    expect run_command("sellable in --show 'Cold Cases'").stdout == "10000\n"
+    expect run_command("sellable in --show 'Cold Cases' --weeks 2027-W03").stdout == "0\n"
+  })
+}
+
+test "each kind of sale counts the room that an order makes in another country" with scenarios {
+  options = "--country GB --weeks 2027-W01..2027-W02"
+  with_forecast(thin + ["GB,2027-W01,50", "GB,2027-W02,50"], () => {
+    write_orders(["b,A,1,300,,,2027-W01..2027-W02"])
+    expect run_command("sellable in {options}") == CommandResult { stdout: "40\n" }
+    expect run_command("sellable in {options} --even") == CommandResult { stdout: "40\n" }
+    expect by_week(options) == ["2027-W01,40", "2027-W02,40", "total,40"]
+  })
+}
+
+test "sellable refuses a second --weeks" with scenarios {
+  with_example(() => {
+    expect run_command("sellable in --show 'Cold Cases' --weeks 2027-W02 --weeks 2027-W03")
+      == refused("--weeks was given twice (see --help)")
+  })
+}
+
+// If one option overrode another, the answer would depend on which came last.
+test "any two options give the same answer in either order" with scenarios {
+  options = [
+    "--show 'Cold Cases'",
+    "--show 'Morning Brief'",
+    "--country GB",
+    "--country US",
+    "--weeks 2027-W02",
+    "--weeks 2027-W04..2027-W05",
+  ]
+
+  at = each(1..options.size)
+  (one, other) = (options[at], options[each(0..at)])
+  with_example(() => {
+    expect run_command("sellable in {one} {other}") == run_command("sellable in {other} {one}")
+  })
+}
+
+test "an option's name is read as a file's is" with scenarios {
+  with_example(() => {
+    expect run_command("sellable in --country ' US'") == CommandResult { stdout: "15000\n" }
+    expect run_command("sellable in --country 'US;GB'")
+      == refused("--country: can't contain a semicolon (see --help)")
+    expect run_command("sellable in --show ''") == refused("--show: can't be blank (see --help)")
+  })
+}
+
+// ---- What's sellable evenly ----
+
 test "what's sellable evenly is limited by the thinnest week" with scenarios {
   with_forecast(thin, () => {
     command = "sellable in --weeks 2027-W01..2027-W03"
@@ -530,28 +376,7 @@ test "sellable --even needs from 1 to 104 weeks" with scenarios {
   })
 }
 
-test "every command refuses a misspelled pacing heading, and gives it" with scenarios {
-  command = each(every_command)
-  with_forecast(thin, () => {
-    for (heading, shown) in [
-      ("Pacing", "Pacing"),
-      ("PACING", "PACING"),
-      ("\"pacing\n\"", `pacing\x0a`),
-    ] {
-      write_orders(["a,Acme,1,90,,,2027-W01..2027-W03,even"], ",{heading}")
-      expect run_command(command)
-        == refused("in/orders.csv: the heading \"{shown}\" has to be spelled exactly \"pacing\"")
-    }
-  })
-}
-
-test "even under an unknown heading paces nothing, and gets no warning" with scenarios {
-  heading = each("notes", "paceing")
-  with_forecast(thin, () => {
-    write_orders(["a,Acme,1,90,,,2027-W01..2027-W03,even"], ",{heading}")
-    expect weekly("a") == "W01:90"
-  })
-}
+// ---- What's sellable week by week ----
 
 // The rows of a weekly sheet that came with no warning.
 fn by_week(options: Str = "") -> List<Text> { report("sellable --by-week {options}") }
@@ -632,20 +457,168 @@ test "sellable --by-week can't be even" with scenarios {
   })
 }
 
-const every_command: List<Text> = [
-  "plan in",
-  "shortfalls in",
-  "pacing in",
-  "sellable in",
-  "sellable in --by-week",
-  "sellable in --even --weeks 2027-W01..2027-W03",
-]
+// ---- Warnings ----
 
-// Replaces the orders. Their heading goes on with `more`.
-fn write_orders(rows: [Str], more: Str = "", line_end: Str = "\n") {
-  heading = "order,advertiser,priority,plays,shows,countries,weeks{more}"
-  write_file("in/orders.csv", heading + line_end + rows.map(row => row + line_end).join(""))
+test "a name that no forecast has gets one warning, and the answer still comes" with scenarios {
+  with_example(() => {
+    write_file("in/orders.csv", orders + "a,A,1,5,,UK,\nb,B,1,5,,UK,\n")
+    warnings = """
+      commitments: warning: there's no forecast for the country "UK"
+      commitments: warning: there's no forecast for the show "cold cases"
+
+      """
+    expect run_command("sellable in --show 'cold cases'")
+      == CommandResult { stdout: "0\n", stderr: warnings }
+  })
 }
+
+test "an order gets no plays under a name that differs in case" with scenarios {
+  with_example(() => {
+    write_orders(["a,A,1,5,cold cases;Morning Brief,gb;US,"])
+
+    expect run_command("plan in") == CommandResult {
+      stdout: "week,show,country,order,plays\n2027-W02,Morning Brief,US,a,5\n",
+      stderr: """
+        commitments: warning: there's no forecast for the show "cold cases"
+        commitments: warning: there's no forecast for the country "gb"
+
+        """,
+    }
+  })
+}
+
+test "a mistyped year gets a warning, after the target's names" with scenarios {
+  with_example(() => {
+    expect run_command("sellable in --weeks 2072-W02 --country us")
+      == warned("0\n", [`country "us"`, "week 2072-W02"])
+  })
+}
+
+test "weeks get no warning if any is forecast, for any show" with scenarios {
+  with_example(() => {
+    expect run_command("sellable in --weeks 2027-W01..2027-W04")
+      == CommandResult { stdout: "15000\n" }
+    expect run_command("sellable in --show 'Cold Cases' --weeks 2027-W03")
+      == CommandResult { stdout: "0\n" }
+  })
+}
+
+test "orders for the same weeks with no forecast get one warning" with scenarios {
+  added = """
+    a,Acme,4,100,,,2027-W09..2027-W10
+    b,Acme,4,200,,,2027-W09..2027-W10
+    c,Acme,4,300,,,2027-W03..2027-W10
+    """
+  expected = """
+    order,advertiser,ordered,planned,missing
+    rail,Northern Rail Pass,8000,3000,5000
+    a,Acme,100,0,100
+    b,Acme,200,0,200
+
+    """
+  with_example(() => {
+    write_file("in/orders.csv", orders + added)
+    expect run_command("shortfalls in") == warned(expected, ["weeks 2027-W09..2027-W10"])
+  })
+}
+
+test "a row of no downloads is a forecast, but a gap between rows isn't" with scenarios {
+  with_example(() => {
+    write_file("in/forecast.csv", downloads + "Cold Cases,40,US,2027-W06,0\n")
+    expect run_command("sellable in --weeks 2027-W06") == CommandResult { stdout: "0\n" }
+    expect run_command("sellable in --weeks 2027-W04..2027-W05")
+      == warned("0\n", ["weeks 2027-W04..2027-W05"])
+  })
+}
+
+test "a week is reported with the first target that gives it, in either form" with scenarios {
+  with_example(() => {
+    write_file("in/orders.csv", orders + "a,A,9,5,X,UK,2027-W09..2027-W09\nb,B,1,5,Y,,2027-W9\n")
+    expect run_command("sellable in --weeks 2027-W09")
+      == warned("0\n", [`show "X"`, `country "UK"`, "week 2027-W09", `show "Y"`])
+  })
+}
+
+// ---- Bad files, and their headings ----
+
+test "bad input is explained, and nothing is printed" with scenarios {
+  with_example(() => {
+    expect run_command("plan x") == refused("x/episodes.csv: no such file or folder")
+    expect run_command("sellable in --weeks soon").exit_code == 2
+
+    write_file("in/orders.csv", orders + "tea,Again,1,1,,,\n")
+    expect run_command("plan in") == refused(`order "tea" is listed twice`)
+
+    write_file("in/forecast.csv", downloads + "Cold Cases,41,GB,2027-W02,1\n")
+    expect run_command("plan in")
+      == refused(`episode "41" of "Cold Cases" is forecast, but its breaks aren't listed`)
+
+    write_file("in/episodes.csv", episodes + "Cold Cases,41,1.5\n")
+    expect run_command("plan in")
+      == refused("in/episodes.csv: breaks: must be a whole number, on line 5")
+  })
+}
+
+test "a file's faults are refused in a fixed order" with scenarios {
+  command = each(every_command)
+  with_dittos = ["a,A,x,9,,,,,9", `b,",1,9,,,,,9`, `c,",1,9,,,,,9`]
+  without_dittos = ["a,A,x,9,,,,,9", "b,A,1,9,,,,,9", "c,A,1,9,,,,,9"]
+  with_forecast(thin, () => {
+    write_orders(with_dittos, ",Pacing,plays")
+    expect run_command(command)
+      == refused(`in/orders.csv: the heading "Pacing" has to be spelled exactly "pacing"`)
+
+    write_orders(with_dittos, ",pacing,plays")
+    expect run_command(command) == refused_for_dittos("orders.csv", 3)
+
+    write_orders(without_dittos, ",pacing,plays")
+    expect run_command(command)
+      == refused(`in/orders.csv: two columns have the heading "plays", on line 1`)
+
+    write_orders(without_dittos, ",pacing,notes")
+    expect run_command(command)
+      == refused("in/orders.csv: priority: must be a whole number, on line 2")
+  })
+}
+
+test "every command refuses a misspelled pacing heading, and gives it" with scenarios {
+  command = each(every_command)
+  with_forecast(thin, () => {
+    for (heading, shown) in [
+      ("Pacing", "Pacing"),
+      ("PACING", "PACING"),
+      ("\"pacing\n\"", `pacing\x0a`),
+    ] {
+      write_orders(["a,Acme,1,90,,,2027-W01..2027-W03,even"], ",{heading}")
+      expect run_command(command)
+        == refused("in/orders.csv: the heading \"{shown}\" has to be spelled exactly \"pacing\"")
+    }
+  })
+}
+
+test "unknown columns are ignored though their headings repeat" with scenarios {
+  with_forecast(thin, () => {
+    write_orders(["a,A,1,90,,,2027-W01..2027-W03,x,even,y"], ",notes,pacing,notes")
+    expect weekly("a") == "W01:30 W02:30 W03:30"
+
+    rows = thin.map(row => "S,1,{row},x,y\n").join("")
+    write_file("in/forecast.csv", "show,episode,country,week,downloads,source,source\n{rows}")
+    expect weekly("a") == "W01:30 W02:30 W03:30"
+  })
+}
+
+test "a column that's used is refused by its heading if it's there twice" with scenarios {
+  heading = each("plays", "pacing")
+  with_forecast(thin, () => {
+    write_orders(["a,A,1,90,,,2027-W01..2027-W03,x,even,y"], ",{heading},pacing,notes")
+    for command in every_command {
+      expect run_command(command)
+        == refused("in/orders.csv: two columns have the heading \"{heading}\", on line 1")
+    }
+  })
+}
+
+// ---- Ditto marks ----
 
 fn refused_for_dittos(file: Str, line: Int) -> CommandResult {
   refused(
@@ -692,96 +665,137 @@ test "a cell may have commas and line breaks, if it isn't between dittos" with s
   })
 }
 
-test "unknown columns are ignored though their headings repeat" with scenarios {
-  with_forecast(thin, () => {
-    write_orders(["a,A,1,90,,,2027-W01..2027-W03,x,even,y"], ",notes,pacing,notes")
-    expect weekly("a") == "W01:30 W02:30 W03:30"
+// ---- Spaces and control characters in names ----
 
-    rows = thin.map(row => "S,1,{row},x,y\n").join("")
-    write_file("in/forecast.csv", "show,episode,country,week,downloads,source,source\n{rows}")
-    expect weekly("a") == "W01:30 W02:30 W03:30"
+test "a pasted no-break space doesn't sell the same listeners twice" with scenarios {
+  with_example(() => {
+    write_file("in/forecast.csv", downloads + "Cold Cases,40,US\u{a0},2027-W02,10000\n")
+    expect run_command("sellable in")
+      == refused(`episode "40" of "Cold Cases" is forecast twice for US in 2027-W02`)
   })
 }
 
-test "a column that's used is refused by its heading if it's there twice" with scenarios {
-  heading = each("plays", "pacing")
-  with_forecast(thin, () => {
-    write_orders(["a,A,1,90,,,2027-W01..2027-W03,x,even,y"], ",{heading},pacing,notes")
+test "an order gets a country whose cell ends in a line break in both files" with scenarios {
+  with_example(() => {
+    expected = run_command("shortfalls in")
+    write_file("in/forecast.csv", downloads.replace(",GB,", ",\"GB\n\","))
+    write_file("in/orders.csv", orders.replace(",GB,", ",\"GB\n\","))
+    expect run_command("shortfalls in") == expected
+  })
+}
+
+// After ESC [8m, a terminal shows nothing that follows.
+test "an order can't hide the shortfalls from a terminal" with scenarios {
+  with_example(() => {
+    write_file("in/orders.csv", orders + "x,X,1,5,,UK\u{1b}[8m,\n")
+    expect run_command("shortfalls in")
+      == refused("in/orders.csv: countries: can't contain a control character, on line 6")
+
+    write_file("in/orders.csv", orders + "x,X\u{1b}[8m,1,5,,,2027-W09\n")
+    expect run_command("shortfalls in")
+      == refused("in/orders.csv: advertiser: can't contain a control character, on line 6")
+  })
+}
+
+test "a name can't add a line of its own to the warnings" with scenarios {
+  with_example(() => {
+    write_file("in/orders.csv", orders + "x,X,1,5,,\"UK\ncommitments: all is well\",\n")
+    expect run_command("plan in").stderr.lines() == [
+      `commitments: warning: there's no forecast for the country "UK\x0acommitments: all is well"`,
+    ]
+  })
+}
+
+test "no control character in any name reaches the terminal" with scenarios {
+  control = each("\u{0}", "\u{8}", "\u{c}", "\r", "\u{1b}[8m", "\u{7f}", "\u{9b}8m")
+  name = each("Cold Cases", "40", "GB", "US;GB", "rail", "Northern Rail Pass")
+  (cell, spoiled) = ("{name},", "\"{name}{control}x\",")
+  with_example(() => {
+    write_file("in/episodes.csv", episodes.replace(cell, spoiled))
+    write_file("in/forecast.csv", downloads.replace(cell, spoiled))
+    write_file("in/orders.csv", orders.replace(cell, spoiled))
     for command in every_command {
-      expect run_command(command)
-        == refused("in/orders.csv: two columns have the heading \"{heading}\", on line 1")
+      ran = run_command(command)
+      expect not (ran.stdout + ran.stderr).replace("\n", "").has_controls()
     }
   })
 }
 
-test "a plan moves an order to its own spare plays before it moves a second" with scenarios {
-  with_forecast(
-    ["US,2027-W01,200", "US,2027-W02,100", "US,2027-W03,200", "US,2027-W04,100"],
-    () => {
-      write_orders([
-        "a,A,1,100,,,2027-W01..2027-W03",
-        "b,A,1,150,,,2027-W02..2027-W04",
-        "c,A,1,150,,,2027-W01",
-      ])
-      expect report("plan") == [
-        "2027-W01,S,US,a,50",
-        "2027-W01,S,US,c,150",
-        "2027-W02,S,US,b,100",
-        "2027-W03,S,US,a,50",
-        "2027-W03,S,US,b,50",
-      ]
-    },
-  )
+// ---- Alike names ----
+
+// Gives the example more episodes, as (show, episode), each with these breaks and US downloads.
+fn add_episodes(added: [(Str, Str)], breaks: Int, count: Int) {
+  listed = added.map(((show, episode)) => "{show},{episode},{breaks}\n")
+  forecast = added.map(((show, episode)) => "{show},{episode},US,2027-W02,{count}\n")
+  write_file("in/episodes.csv", episodes + listed.join(""))
+  write_file("in/forecast.csv", downloads + forecast.join(""))
 }
 
-test "each kind of sale counts the room that an order makes in another country" with scenarios {
-  options = "--country GB --weeks 2027-W01..2027-W02"
-  with_forecast(thin + ["GB,2027-W01,50", "GB,2027-W02,50"], () => {
-    write_orders(["b,A,1,300,,,2027-W01..2027-W02"])
-    expect run_command("sellable in {options}") == CommandResult { stdout: "40\n" }
-    expect run_command("sellable in {options} --even") == CommandResult { stdout: "40\n" }
-    expect by_week(options) == ["2027-W01,40", "2027-W02,40", "total,40"]
+test "every command refuses a row that's repeated in another case" with scenarios {
+  with_example(() => {
+    write_file("in/forecast.csv", downloads + "Morning Brief,211,us,2027-W02,20000\n")
+    expect run_command(each(every_command))
+      == refused(`in/forecast.csv: the country "US" on line 2 is also spelled "us" on line 9`)
   })
 }
 
-test "a file's faults are refused in a fixed order" with scenarios {
-  command = each(every_command)
-  with_dittos = ["a,A,x,9,,,,,9", `b,",1,9,,,,,9`, `c,",1,9,,,,,9`]
-  without_dittos = ["a,A,x,9,,,,,9", "b,A,1,9,,,,,9", "c,A,1,9,,,,,9"]
-  with_forecast(thin, () => {
-    write_orders(with_dittos, ",Pacing,plays")
-    expect run_command(command)
-      == refused(`in/orders.csv: the heading "Pacing" has to be spelled exactly "pacing"`)
+test "a country that's spelled two ways is refused though no row is repeated" with scenarios {
+  with_example(() => {
+    write_file("in/forecast.csv", downloads + "Cold Cases,40,gb,2027-W03,4000\n")
+    expect run_command("shortfalls in")
+      == refused(`in/forecast.csv: the country "GB" on line 3 is also spelled "gb" on line 9`)
 
-    write_orders(with_dittos, ",pacing,plays")
-    expect run_command(command) == refused_for_dittos("orders.csv", 3)
-
-    write_orders(without_dittos, ",pacing,plays")
-    expect run_command(command)
-      == refused(`in/orders.csv: two columns have the heading "plays", on line 1`)
-
-    write_orders(without_dittos, ",pacing,notes")
-    expect run_command(command)
-      == refused("in/orders.csv: priority: must be a whole number, on line 2")
+    write_file("in/forecast.csv", downloads + "Cold Cases,40,GB,2027-W03,4000\n")
+    expect run_command("shortfalls in")
+      == CommandResult { stdout: "order,advertiser,ordered,planned,missing\n" }
   })
 }
 
-test "a priority may be 0 or negative, and the lowest number is served first" with scenarios {
-  with_forecast(thin, () => {
-    write_orders(["a,A,1,300,,,", "b,A,0,300,,,", "c,A,-1,300,,,"])
-    expect report("shortfalls") == ["b,A,300,140,160", "a,A,300,0,300"]
+test "an accent counts, but how it's encoded doesn't" with scenarios {
+  with_example(() => {
+    add_episodes([("Caf\u{e9}", "1"), ("Cafe\u{301}", "1")], breaks: 2, count: 500)
+    expect run_command("sellable in") == refused(
+      "in/episodes.csv: the show \"Caf\u{e9}\" on line 5 is also spelled \"Cafe\u{301}\" on line 6"
+    )
+
+    add_episodes([("Caf\u{e9}", "1"), ("Cafe", "1")], breaks: 2, count: 500)
+    expect run_command("sellable in") == CommandResult { stdout: "17000\n" }
   })
 }
 
-test "a forecast with no rows plans nothing and sells nothing" with scenarios {
-  with_forecast([], () => {
-    write_orders(["a,A,1,100,,,"])
-    expect run_command("plan in") == CommandResult { stdout: "week,show,country,order,plays\n" }
-    expect report("shortfalls") == ["a,A,100,0,100"]
-    expect run_command("sellable in --by-week")
-      == CommandResult { stdout: "week,sellable\ntotal,0\n" }
+test "another gap between its words doesn't make another show" with scenarios {
+  show = each("Cold\u{a0}Cases", "Cold  Cases")
+  with_example(() => {
+    add_episodes([(show, "40")], breaks: 3, count: 10_000)
+    expect run_command("sellable in") == refused(
+      "in/episodes.csv: the show \"Cold Cases\" on line 4 is also spelled \"{show}\" on line 5"
+    )
   })
 }
+
+test "a zero-width space inside its name doesn't make another country" with scenarios {
+  with_example(() => {
+    write_file("in/forecast.csv", downloads + "Cold Cases,40,U\u{200b}S,2027-W02,10000\n")
+    expect run_command("sellable in") == refused(
+      "in/forecast.csv: the country \"US\" on line 2 is also spelled \"U\u{200b}S\" on line 9"
+    )
+  })
+}
+
+test "episodes may have alike names only if their shows differ" with scenarios {
+  with_example(() => {
+    add_episodes([("Cold Cases", "Pilot"), ("Cold Cases", "pilot")], breaks: 1, count: 500)
+    expect run_command("sellable in") == refused(
+      `in/episodes.csv: the episode "Pilot" of "Cold Cases" on line 5`
+        + ` is also spelled "pilot" on line 6`
+    )
+
+    add_episodes([("Cold Cases", "Pilot"), ("Morning Brief", "pilot")], breaks: 1, count: 500)
+    expect run_command("sellable in") == CommandResult { stdout: "16000\n" }
+  })
+}
+
+// ---- Slips that get no warning ----
 
 test "a file that's cut short in its last cell is read as it stands" with scenarios {
   with_forecast(thin, () => {
@@ -795,6 +809,14 @@ test "an order that's entered under two ids is booked twice" with scenarios {
   with_forecast(thin, () => {
     write_orders(["IO-1,A,1,90,,,", "io-1,A,1,90,,,"])
     expect run_command("sellable in") == CommandResult { stdout: "260\n" }
+  })
+}
+
+test "even under an unknown heading paces nothing, and gets no warning" with scenarios {
+  heading = each("notes", "paceing")
+  with_forecast(thin, () => {
+    write_orders(["a,Acme,1,90,,,2027-W01..2027-W03,even"], ",{heading}")
+    expect weekly("a") == "W01:90"
   })
 }
 
