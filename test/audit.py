@@ -1,48 +1,8 @@
-"""Runs the built program, $PROGRAM, on a network in the current folder, and audits its answers."""
+"""Checks a plan that the program printed against the network that it was made for."""
 import csv
 import itertools
 import math
-import os
-import resource
-import subprocess
-from collections import Counter, defaultdict, namedtuple
-
-# `breaks` is by episode, for every show, and `downloads` holds the rows of forecast.csv.
-Network = namedtuple("Network", "shows countries breaks downloads orders")
-
-# An unpaced order's `leeway` is None.
-Order = namedtuple("Order", "id priority plays shows countries weeks leeway", defaults=[None])
-
-
-def write(name, header, rows):
-    with open(name, "w", newline="") as file:
-        csv.writer(file).writerows([header.split(), *rows])
-
-
-def save(network):
-    write("episodes.csv", "show episode breaks",
-          [(show, *episode) for show in network.shows for episode in network.breaks.items()])
-    write("forecast.csv", "show episode country week downloads", network.downloads)
-    write("orders.csv", "order advertiser priority plays shows countries weeks pacing", [
-        (o.id, "A", o.priority, o.plays, ";".join(o.shows), ";".join(o.countries),
-         f"{o.weeks[0]}..{o.weeks[-1]}", "" if o.leeway is None else f"even+{o.leeway}%")
-        for o in network.orders
-    ])
-
-
-def run(command, *options):
-    return subprocess.check_output([os.environ["PROGRAM"], command, ".", *options], text=True)
-
-
-def run_within(seconds, command, *options):
-    """Returns the output and the processor time, which hardly depends on what else is running."""
-    limit = math.ceil(seconds)
-    before = sum(resource.getrusage(resource.RUSAGE_CHILDREN)[:2])
-    ran = subprocess.run(
-        [os.environ["PROGRAM"], command, ".", *options], stdout=subprocess.PIPE, text=True,
-        preexec_fn=lambda: resource.setrlimit(resource.RLIMIT_CPU, (limit, limit)))
-    assert ran.returncode == 0, f"{command} {' '.join(options)} failed, or took over {limit} s"
-    return ran.stdout, sum(resource.getrusage(resource.RUSAGE_CHILDREN)[:2]) - before
+from collections import Counter, defaultdict
 
 
 def rows_of(report):

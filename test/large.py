@@ -4,7 +4,9 @@ import itertools
 import random
 from collections import Counter
 
-from audit import Network, Order, audit, quota, rows_of, run, save
+from audit import audit, quota, rows_of
+from networks import Network, Order, save
+from program import run
 
 SHOWS = [f"Show {n}" for n in range(100)]
 COUNTRIES = [f"C{n}" for n in range(20)]

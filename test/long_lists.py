@@ -4,9 +4,8 @@ import itertools
 import math
 import random
 
-from audit import Network, Order, run_within, save
-
-WEEKS = [f"2027-W{n:02}" for n in range(1, 27)]
+from networks import WEEKS, Network, Order, save
+from program import run_within
 
 
 def network_of(shows, countries, orders):

@@ -1,13 +1,9 @@
 #!/usr/bin/env python3
 """Checks that saying what's sellable never takes much longer than making the plan."""
 import random
-import sys
-from pathlib import Path
 
-from audit import run_within, save
-
-sys.path.insert(0, str(Path(__file__).resolve().parent.parent / "slow"))
-import skewed
+from networks import WEEKS, half_paced, save, skewed_network
+from program import run_within
 
 ALL_WEEKS = "--weeks 2027-W01..2027-W26"
 
@@ -21,7 +17,9 @@ def seller_of(network):
 
 def check_drawn_network(rng):
     """Orders of any mix, and an audience of any size, asked for in each of the three ways."""
-    network = skewed.random_network(rng.random() < 0.5, rng.uniform(0.5, 0.9), rng.random() < 0.5)
+    network = skewed_network(
+        favors_large=rng.random() < 0.5, share_sold=rng.uniform(0.5, 0.9),
+        has_long_orders=rng.random() < 0.5, show_count=50, order_count=1500)
     share_paced = rng.choice([0, 0, 0.5, 1])
     sellable = seller_of(network._replace(
         orders=[
@@ -31,13 +29,13 @@ def check_drawn_network(rng):
     ))
     countries = rng.sample(list(network.countries), rng.choice([0, 1, 10]))
     audience = " ".join(f"--country {country}" for country in rng.choice([countries, ["C0"]]))
-    audience += f" --weeks {rng.choice(skewed.WEEKS[:6])}..{rng.choice(skewed.WEEKS[12:])}"
+    audience += f" --weeks {rng.choice(WEEKS[:6])}..{rng.choice(WEEKS[12:])}"
     most = int(sellable(audience))
     assert sellable(f"{audience} --by-week").endswith(f"total,{most}\n")
     assert int(sellable(f"{audience} --even")) <= most
 
 
-sellable = seller_of(skewed.half_paced(skewed.random_network(True, 0.8, has_long_orders=True)))
+sellable = seller_of(half_paced(skewed_network(True, 0.8, has_long_orders=True)))
 assert sellable("--country C0") == "50630874\n"
 assert sellable(f"--country C0 --even {ALL_WEEKS}") == "50630874\n"
 weekly = [
@@ -46,15 +44,12 @@ weekly = [
     2565739, 2757868, 2980584, 3064026, 3138910, 3362379,
 ]
 assert sellable("--country C0 --by-week").split() == [
-    "week,sellable", *(f"{week},{plays}" for week, plays in zip(skewed.WEEKS, weekly)),
-    "total,50630874",
+    "week,sellable", *(f"{week},{plays}" for week, plays in zip(WEEKS, weekly)), "total,50630874",
 ]
 
-sellable = seller_of(skewed.random_network(True, 0.7))
+sellable = seller_of(skewed_network(True, 0.7))
 assert sellable(f"--even {ALL_WEEKS}") == "79007075\n"
 assert sellable("--even --weeks 2027-W01..2027-W13") == "56893338\n"
 
-skewed.SHOWS = dict(list(skewed.SHOWS.items())[:50])
-skewed.ORDER_COUNT = 1500
 for seed in range(8):
     check_drawn_network(random.Random(seed))
