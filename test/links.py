@@ -1,5 +1,8 @@
 #!/usr/bin/env python3
-"""Makes each input a chain of links, and checks that it's read only if it stays in its folder."""
+"""Makes each input a chain of links, and checks that it's read only if it stays in its folder.
+
+Only the built program shows what the runtime itself prints about a link.
+"""
 import itertools
 import os
 import subprocess
@@ -28,9 +31,13 @@ def link(path, target):
     os.symlink(target, path)
 
 
-def sellable(folder):
-    ran = subprocess.run([os.environ["PROGRAM"], "sellable", folder], capture_output=True, text=True)
+def outcome(*arguments):
+    ran = subprocess.run([os.environ["PROGRAM"], *arguments], capture_output=True, text=True)
     return ran.returncode, ran.stdout, ran.stderr
+
+
+def sellable(folder):
+    return outcome("sellable", folder)
 
 
 def refused(folder, name, reason):
@@ -41,6 +48,14 @@ for name, text in FILES.items():
     for folder in ["in", "in2"]:
         Path(folder, f"good-{name}").write_text(text)
     link(f"in/{name}", f"good-{name}")
+
+Path("good-orders.csv").write_text(FILES["orders.csv"])
+link("in/orders.csv", "../good-orders.csv")
+for command in ["plan", "shortfalls", "pacing", "sellable"]:
+    assert outcome(command, "in") == refused("in", "orders.csv", "it's a link to outside the folder")
+
+link("in/orders.csv", "good-orders.csv")
+assert sellable("in") == (0, "440\n", "")
 
 for name, folder in zip(FILES, ["in", "alias", f"{TOP}/in"]):
     for first, second in itertools.product(STAYING + LEAVING, repeat=2):

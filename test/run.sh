@@ -23,26 +23,6 @@ code=0
 [ "$code" = 2 ]
 grep -q 'no such file or folder' err
 
-# Only the built program shows what the runtime itself prints about a link.
-mkdir in
-printf '%s\n' show,episode,breaks S,1,1 > in/episodes.csv
-printf '%s\n' show,episode,country,week,downloads \
-  S,1,US,2027-W01,200 S,1,US,2027-W02,40 S,1,US,2027-W03,200 > in/forecast.csv
-echo order,advertiser,priority,plays,shows,countries,weeks | tee good.csv > in/good.csv
-
-ln -s ../good.csv in/orders.csv
-for command in plan shortfalls pacing sellable; do
-  code=0
-  "$PROGRAM" "$command" in > out 2> err || code=$?
-  [ "$code" = 2 ]
-  diff /dev/null out
-  echo "commitments: in/orders.csv: it's a link to outside the folder" | diff - err
-done
-
-ln -sf good.csv in/orders.csv
-"$PROGRAM" sellable in > out
-echo 440 | diff - out
-
 # A plan that was lost mustn't look like one that was saved. Only some systems have a full device.
 if [ -c /dev/full ]; then
   code=0
