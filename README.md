@@ -1,24 +1,47 @@
 # Podcast Audience Commitments
 
-A library, with a small command, that shares a podcast host's forecast ad plays among signed orders. It fills orders by priority, and moves broadly targeted ones aside to make room for narrow ones. You get a delivery plan, the expected shortfalls, and how much of any audience can still be sold.
+A podcast host sells guaranteed numbers of ad plays, some to any listener and some to one show, country or week. Those audiences overlap, so it's hard to tell which promises can be kept. This program takes the host's forecast of downloads and the signed orders, and works out where each order's plays should run, which orders will fall short, and how much is left to sell. It fills orders by priority, and moves broadly targeted ones aside to make room for narrow ones.
 
-A *slice* is the listeners of one show in one country during one week. Its forecast of plays is each episode's downloads times that episode's breaks, added up. NOTES.md has the smaller rules.
+It's a library with a small command. Its main rules are [proved](#whats-proved), and it has some [limits](#limits) that you should know before you rely on it.
 
-Unless an order is [paced](#pacing), all of its plays may land in the first week of its range. Paced or not, they may all land in one show or country. There's no frequency cap, so one order may fill every break of a download, and a listener may hear it again in every episode. The plan and the sellable counts are plays, not people. If you cap ads as you serve them, you may deliver fewer than they say.
+## Making a plan
 
-## The command
+Build the command from the top of this project, which writes it to tmp/main:
 
-`stet build` writes the command to tmp/main. It reads a folder of three CSV files, such as example/.
+    stet build
 
-| File | Columns |
-|-|-|
-| episodes.csv | `show`, `episode`, `breaks` |
-| forecast.csv | `show`, `episode`, `country`, `week`, `downloads` |
-| orders.csv | `order`, `advertiser`, `priority`, `plays`, `shows`, `countries`, `weeks`, and optionally `pacing` |
+The command reads a folder of three CSV files, and example/ is such a folder. The first file says how many ad breaks each episode has, and the second forecasts the downloads:
 
-Each of those columns may be there only once. Others are ignored, however often their headings repeat. A file may be a link within the folder, but not to outside it.
+    $ cat example/episodes.csv
+    show,episode,breaks
+    Morning Brief,211,2
+    Morning Brief,212,1
+    Cold Cases,40,3
 
-Weeks are ISO weeks, such as `2027-W02`. An order's `weeks` may be a range, such as `2027-W02..2027-W05`, and its `shows` and `countries` are lists, such as `US;GB`. An empty cell allows any. Priority 1 is filled before priority 2, and orders of equal priority are filled as they're listed.
+    $ cat example/forecast.csv
+    show,episode,country,week,downloads
+    Morning Brief,211,US,2027-W02,20000
+    Morning Brief,211,GB,2027-W02,5000
+    Morning Brief,211,US,2027-W03,2000
+    Morning Brief,212,US,2027-W03,21000
+    Morning Brief,212,GB,2027-W03,6000
+    Cold Cases,40,US,2027-W02,10000
+    Cold Cases,40,GB,2027-W02,4000
+
+A *slice* is the listeners of one show in one country during one week. Each download carries one play in each break, so the slice for Cold Cases in GB in 2027-W02 has 4,000 times 3, or 12,000 plays.
+
+The third file has the signed orders:
+
+    $ cat example/orders.csv
+    order,advertiser,priority,plays,shows,countries,weeks
+    sleep,Drift Mattresses,1,60000,,,
+    tea,Kettle & Co,2,25000,,GB,
+    locks,Bolt Security,2,20000,Cold Cases,US;GB,2027-W02..2027-W03
+    rail,Northern Rail Pass,3,8000,,GB,2027-W03
+
+An order's `shows`, `countries` and `weeks` are its *target*, and an empty cell allows any. So `sleep` wants 60,000 plays to anyone, and `rail` wants 8,000 in GB in one week. Priority 1 is filled before priority 2, and orders of equal priority are filled as they're listed.
+
+`plan` prints the plays that each order gets in each slice:
 
     $ tmp/main plan example
     week,show,country,order,plays
@@ -31,16 +54,24 @@ Weeks are ISO weeks, such as `2027-W02`. An order's `weeks` may be a range, such
     2027-W03,Morning Brief,GB,rail,3000
     2027-W03,Morning Brief,US,sleep,10000
 
+Each order takes the earliest spare plays in its target. `sleep` goes first and takes some in GB, but it can run anywhere, so it's moved to the US when the other orders need them.
+
+`shortfalls` lists the orders that can't be filled. GB has 28,000 plays in all, and `tea` comes before `rail` and needs 25,000 of them:
+
     $ tmp/main shortfalls example
     order,advertiser,ordered,planned,missing
     rail,Northern Rail Pass,8000,3000,5000
 
+The exit code is 0 even if orders are short, 2 for bad input, and 3 if the output couldn't be written.
+
+## Finding what's left to sell
+
+`sellable` prints the most plays that a new order could get without costing a signed order any:
+
     $ tmp/main sellable example --show 'Cold Cases' --country US --weeks 2027-W02
     10000
 
-That last slice is full in the plan, but `sleep` can move elsewhere, so 10,000 of it can still be sold. Audiences compete for the same spare plays, so don't add up their answers. `--show` and `--country` can be repeated, but a second `--weeks` is refused. With no option, the answer is for everyone.
-
-The exit code is 0 even if orders are short, 2 for bad input, and 3 if the output couldn't be written.
+That slice is full in the plan above, but `sleep` can move its 10,000 plays there to the next week, so they can still be sold. Audiences compete for the same spare plays, so don't add up their answers. `--show` and `--country` can be repeated, but a second `--weeks` is refused. With no option, the answer is for everyone.
 
 ### Week by week
 
@@ -60,9 +91,9 @@ The exit code is 0 even if orders are short, 2 for bad input, and 3 if the outpu
     2027-W03,15000
     total,15000
 
-### Pacing
+## Pacing an order
 
-To spread an order over its weeks, put `even` in its `pacing` cell, or add a *leeway* of a whole percentage from 0 to 1000, as in `even+25%`. An empty cell means unpaced, and any other text is refused. The heading has to be exactly `pacing`. One that's [alike](#slips-of-the-keyboard), such as `Pacing`, is refused, and other unknown columns are ignored.
+To spread an order over its weeks, give orders.csv a `pacing` column and put `even` in the order's cell, or add a *leeway* of a whole percentage from 0 to 1000, as in `even+25%`. An empty cell means unpaced, and any other text is refused.
 
 - A paced order's *flight* is every calendar week in its `weeks`, forecast or not. It has to have from 1 to 104.
 - A week's *goal* is the order's plays divided by the number of weeks, with the odd plays going one each to the earliest weeks.
@@ -88,28 +119,6 @@ With `--even`, the answer is the largest order with plain `even` over `--weeks` 
     $ tmp/main sellable example/paced --even --weeks 2027-W01..2027-W03
     1
 
-### Slips of the keyboard
-
-Don't type `"` for "the same as above". In CSV, two ditto marks quote everything between them, so one row would vanish into another. In any column of any file, even an ignored one, a cell is refused if it has a line break in it and begins or ends with a comma, leaving aside spaces and tabs at its ends. The refusal gives the line on which that cell's row starts. Other cells may have commas and line breaks, so **other stray quotes may go unnoticed.**
-
-A name that's spelled two ways could sell the same listeners twice. So every command refuses a folder whose episodes.csv or forecast.csv has *alike* names for two shows, two countries or two episodes of one show, even if no row is repeated:
-
-    commitments: example/forecast.csv: the country "US" on line 2 is also spelled "us" on line 9
-
-Names are alike if they differ only in case, in whether an accented letter is one character or two, in the kind or number of spaces between words, or in zero-width spaces. **Other pairs, such as `US` and `USA`, aren't noticed.** Accents count, so `Café` and `Cafe` are two shows.
-
-Names are never merged or respelled, and those in orders.csv aren't checked this way. A target that names `us` where the forecast has only `US` gets a warning, and no plays there.
-
-This check is the command's. The library compares names exactly, so a program that calls it has to keep to one spelling itself.
-
-Mistyped weeks would look sold out. So if an order or `--weeks` gives weeks, and the forecast has no row in any of them, you get a warning, and then the usual answer:
-
-    $ tmp/main sellable example --weeks 2072-W02
-    commitments: warning: there's no forecast for the week 2072-W02
-    0
-
-A row for any show or country counts, even with 0 downloads. Weeks that are only partly forecast get no warning.
-
 ## The library
 
 The library is src/commitments/, and does no input or output. example/demo.stet is a whole program to start from, which `stet build example/demo.stet -o tmp/demo` builds.
@@ -130,19 +139,19 @@ To pace an `Order`, give it `pacing: Pacing { leeway: 25 }`. An order or a targe
 
 ## What's proved
 
-These hold for all inputs. All but the last are about the library.
+The compiler proves these for all inputs, when you run `stet prove`. All but the last are about the library.
 
 **It always answers.** Each call in the table above ends and doesn't crash, given enough memory. The proof doesn't say how soon.
 - A forecast is refused exactly if it repeats an episode, repeats an episode's row for a slice, names an episode that isn't listed, or comes to more than 2^63 - 1 plays.
 - Orders are refused exactly if two have the same id, or a paced one is unpaceable. `sellable_evenly` refuses exactly the targets that are.
 - A refusal's reason is true of the input, and of the episode, row or id that it names.
 
-**The forecast.**
+**The forecast is added up correctly.**
 - A slice's forecast is its downloads times their episodes' breaks, and no slice is left out, made up or counted twice.
 - Slices come by week, then show, then country. Shuffling the episodes or the rows gives the same forecast.
 - `unknown_names` lists exactly the shows and countries that a target names and no slice has, and each target's week or range that no slice is in. It lists each once.
 
-**The plan.** Some of these rules compare the plan with every other way of delivering that stays within the forecast, the targets and the ceilings. Such a way *costs* an order if it lowers that order's total, or its plays toward any week's goal. Moving its plays to another show or country, or its catch-up plays to another week, isn't a cost.
+**The plan keeps its promises.** Some of these rules compare the plan with every other way of delivering that stays within the forecast, the targets and the ceilings. Such a way *costs* an order if it lowers that order's total, or its plays toward any week's goal. Moving its plays to another show or country, or its catch-up plays to another week, isn't a cost.
 - No slice is assigned more plays than its forecast.
 - Nobody receives plays outside their target, or more than they ordered. Counts are whole and never negative, by their type.
 - Orders are served by priority, and those of equal priority as they're listed.
@@ -155,24 +164,87 @@ These hold for all inputs. All but the last are about the library.
 - The shortfalls are exactly the orders whose deliveries add up to less than they ordered, each with the difference.
 - `paces` has every week of every flight, in order, with its goal, the plays that the deliveries give it, and what it lacks.
 
-**What's sellable.** Each number holds for one new order. Selling one audience or week can lower what's left of another.
+**What's called sellable can be sold.** Each number holds for one new order. Selling one audience or week can lower what's left of another.
 - What's called sellable can be delivered at no signed order's cost, and no more can. The same holds of what's sellable evenly, with each week getting exactly its goal.
 - `sellable_by_week` lists each forecast week that was asked for once, earliest first, and no other.
 - A week's number is what `sellable` gives for that week alone. The total is what `sellable` gives for all of those weeks together, which can be less than their sum.
 
-**The command** compares names by their *likeness*, which is what's left without the differences of case, spaces and encoding [described above](#slips-of-the-keyboard). It never makes a forecast if two spellings of a show, a country or a show's episode have the same likeness, among its episodes or among its rows of downloads. Working out a likeness, and reading the files, are only tested.
+**The command** compares names by their *likeness*, which is what's left without the differences of case, spaces and encoding [described below](#alike-names). It never makes a forecast if two spellings of a show, a country or a show's episode have the same likeness, among its episodes or among its rows of downloads. Working out a likeness, and reading the files, are only tested.
 
 ## What's only tested
 
-- That catch-up plays take the earliest spare plays first, and that in the finished plan, nobody has a play that could move to an earlier slice with some spare.
-- Which years have a 53rd week.
-- That what's sellable, even or not, can be signed at any priority, and costs nobody anything in the new plan.
-- That the weekly sheet's total is never more than the sum of its weeks, and so is that sum whenever the sum can be sold.
-- The wording of a refusal or a warning, and the order of the warnings.
-- That names have the same likeness exactly if they're the same or alike, as described above, and that a file with no alike names is accepted.
-- The rest of the command: reading and writing CSV, weeks and pacing as text, refusing ditto marks, a repeated column, a misspelled `pacing` heading or a link to outside the folder, line numbers, warnings and exit codes. The library's proofs stop at the records that the library is given and returns. In the command, indexes and sums that aren't proved safe are checked at run time.
+These have no proof, and `stet test --scripts` tests them.
+
+- Catch-up plays take the earliest spare plays first, and in the finished plan, nobody has a play that could move to an earlier slice with some spare.
+- The right years have a 53rd week.
+- What's sellable, even or not, can be signed at any priority, and costs nobody anything in the new plan.
+- The weekly sheet's total is never more than the sum of its weeks, and so is that sum whenever the sum can be sold.
+- Refusals and warnings have the right words, and come in the right order.
+- Names have the same likeness exactly if they're the same or [alike](#alike-names), and a file with no alike names is accepted.
+
+The library's proofs stop at the records that it's given and returns, so the rest of the command is only tested too. That covers reading and writing CSV, weeks and pacing as text, line numbers, warnings and exit codes. It also covers refusing ditto marks, a repeated column, a misspelled `pacing` heading or a link to outside the folder. In the command, indexes and sums that aren't proved safe are checked at run time.
 
 The tests also compare the library with three independent models on small inputs. test/large.py audits the built command's plan, shortfalls, pace, sellable counts and weekly sheet for 26,000 slices and 1,000 orders, unpaced and then mostly paced. test/quick_sales.py checks on ten networks that a sale takes at most ten times as long as the plan, and test/long_lists.py times orders that list many names.
+
+## The files in detail
+
+| File | Columns |
+|-|-|
+| episodes.csv | `show`, `episode`, `breaks` |
+| forecast.csv | `show`, `episode`, `country`, `week`, `downloads` |
+| orders.csv | `order`, `advertiser`, `priority`, `plays`, `shows`, `countries`, `weeks`, and optionally `pacing` |
+
+The columns may come in any order, and each may be there only once. Others are ignored, however often their headings repeat. The heading `pacing` has to be spelled exactly, and one that's [alike](#alike-names), such as `Pacing`, is refused.
+
+Weeks are ISO weeks, such as `2027-W02`. An order's `weeks` may be a range, such as `2027-W02..2027-W05`, and its `shows` and `countries` are lists, such as `US;GB`.
+
+A file may be a link within the folder. A link to outside it is refused, and never read.
+
+NOTES.md has the smaller rules.
+
+### Ditto marks
+
+Don't type `"` for "the same as above". In CSV, two ditto marks quote everything between them, so one row would vanish into another. In any column of any file, even an ignored one, a cell is refused if it has a line break in it and begins or ends with a comma, leaving aside spaces and tabs at its ends. The refusal gives the line on which that cell's row starts.
+
+### Alike names
+
+A name that's spelled two ways could sell the same listeners twice. So every command refuses a folder whose episodes.csv or forecast.csv has *alike* names for two shows, two countries or two episodes of one show, even if no row is repeated:
+
+    commitments: example/forecast.csv: the country "US" on line 2 is also spelled "us" on line 9
+
+Names are alike if they differ only in case, in whether an accented letter is one character or two, in the kind or number of spaces between words, or in zero-width spaces. Accents count, so `Café` and `Cafe` are two shows.
+
+Names are never merged or respelled, and those in orders.csv aren't checked this way. A target that names `us` where the forecast has only `US` gets a warning, and no plays there.
+
+### Weeks with no forecast
+
+Mistyped weeks would look sold out. So if an order or `--weeks` gives weeks, and the forecast has no row in any of them, you get a warning, and then the usual answer:
+
+    $ tmp/main sellable example --weeks 2072-W02
+    commitments: warning: there's no forecast for the week 2072-W02
+    0
+
+A row for any show or country counts, even with 0 downloads.
+
+## Limits
+
+**A plan may bunch an order's plays together.**
+- Unless an order is [paced](#pacing-an-order), all of its plays may land in the first week of its range. Paced or not, they may all land in one show or country.
+- There's no frequency cap, so one order may fill every break of a download, and a listener may hear it again in every episode. The plan and the sellable counts are plays, not people. If you cap ads as you serve them, you may deliver fewer than they say.
+
+**These slips get no warning.**
+- A file that's cut short in its last cell is read as it stands, so 200 downloads may be read as 20.
+- An order that's entered under two ids, such as `IO-1` and `io-1`, is booked twice.
+- A heading such as `paceing`, which isn't alike to `pacing`, leaves every order unpaced.
+- A mistyped year at one end of a range, as in `2027-W01..2028-W03`, is taken at its word. Weeks only get a warning if none of them is forecast.
+- Two names that aren't alike, such as `US` and `USA`, are two audiences, even if you meant the same listeners.
+- Stray quotes can still lose a row. Only the cells [described above](#ditto-marks) are refused for ditto marks. A `"` that ends one line and another that starts a later one make a different kind of cell. The file is then nearly always refused for its number of cells, but not if the first `"` is the last heading, or if more quotes make the number come out right.
+
+**A rare link gets a poor message.** The command can't see its working folder. So if you name the folder through a link or a `..`, as `current`, it can't tell a link to /here/current/good.csv from one to /elsewhere/current/good.csv. If the folder has a good.csv of its own, the link to /elsewhere is still refused unread, but in two lines, of which the first is advice for programmers. If it hasn't, the link to /here is only broken, but is called a link to outside.
+
+**Only the command looks for alike names.** The library compares names exactly, so a program that calls it has to keep to one spelling itself.
+
+**Sizes have limits too.** A paced order may run for at most 104 weeks, and the whole forecast may come to at most 2^63 - 1 plays. A large network can take minutes or gigabytes, as the next section shows.
 
 ## How long it takes
 
