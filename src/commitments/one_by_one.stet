@@ -19,7 +19,6 @@ fn Allocation.take_one_by_one(edit self, order: Size, wanted: Count) -> Count {
   var taken: Count = 0
   while taken < wanted and not @is_stuck[order] {
     invariant taken <= wanted and @has_given(order, taken, old self)
-    invariant if wanted == 0 { identical(@stocks, old @stocks) }
     invariant are_stuck(old @is_stuck, @stocks, @reaches)
     invariant @is_stuck[order] or @is_stuck == old @is_stuck
 
