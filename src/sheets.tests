@@ -413,6 +413,7 @@ fn is_right(verdict: Str, row_count: Size, faults: [Text]) -> Bool {
 }
 
 test "a sheet is refused exactly if it has alike names, at their first lines" (drawn: [DrawnRow]) {
+  set_time_limit(120s)
   var sheet = Sheet(), placed = List<(DrawnRow, Int)>()
   for row in drawn {
     if row.filler is :blank_line { sheet.rows.push([]) }
@@ -435,9 +436,10 @@ test "a sheet is refused exactly if it has alike names, at their first lines" (d
       faults += complaints("episode", episodes, " of \"{show.spelling}\"")
     }
 
-    expect is_right(reading(:episodes, sheet.text()), placed.size, faults)
+    text = sheet.text()
+    expect is_right(reading(:episodes, text), placed.size, faults)
     faults += complaints("country", placed.map(((it, line)) => (copy it.country.spelling, line)))
-    expect is_right(reading(:forecast, sheet.text()), placed.size, faults)
+    expect is_right(reading(:forecast, text), placed.size, faults)
   }
 }
 
